@@ -1,0 +1,31 @@
+// The squares that the land is divided into.
+import json { Json }
+
+// The land is this many cells along each side.
+pub const side = 12
+
+pub data Cell { column: Int, row: Int }
+pub Cell is Json
+
+pub const all_cells: List<Cell> = List.filled_by(side * side, i => Cell(i % side, i / side))
+
+pub fn Cell.new(column: Int, row: Int) -> Cell { Cell { column, row } }
+
+pub fn Cell.is_on_map(self) -> Bool { 0 <= @column < side and 0 <= @row < side }
+
+// Steps go along rows and columns, and never across a corner.
+pub fn Cell.steps_to(self, other: Cell) -> Int {
+  (@column - other.column).abs() + (@row - other.row).abs()
+}
+
+pub fn Cell.is_beside(self, other: Cell) -> Bool { @steps_to(other) == 1 }
+
+// A name as on a chessboard, such as "C4".
+pub fn Cell.name(self) -> Text {
+  require @is_on_map()
+
+  "{Char(u8(65 + @column))}{@row + 1}"
+}
+
+expect Cell(2, 3).name() == "C4"
+expect Cell(2, 3).is_beside(Cell(2, 4)) and not Cell(2, 3).is_beside(Cell(3, 4))
