@@ -1,0 +1,104 @@
+// The keeper's first decision: which plots get water today, and which have to wait.
+import ./cell { Cell }
+import ./network { Channel, Network }
+
+pub const day_minutes = 1440
+
+// The time that's lost while one dry channel fills.
+pub const fill_minutes = 15
+
+pub type Thirst = Int where 1 <= it <= day_minutes
+
+// A plot asks for some minutes of the spring's whole flow, through a gate in a channel beside it.
+pub data Request { plot: Cell, gate: Channel, thirst: Thirst }
+
+// `owed` are the plots that missed out yesterday.
+pub type Rota {
+  pub readonly network: Network,
+  pub readonly owed: List<Request>,
+  pub readonly served: List<Request>,
+  pub readonly waiting: List<Request>,
+}
+  claim every request in @owed { @served.has(request) }
+  claim @served.size > 0 and minutes_needed(@network, @served) <= day_minutes
+  // This is what lets the keeper keep tomorrow's promise, and so every later day's.
+  claim minutes_needed(@network, @waiting) <= day_minutes
+  claim every request in @served { @network.channels.has(request.gate) }
+  claim every request in @waiting { @network.channels.has(request.gate) }
+
+pub fn is_needed(channel: Channel, requests: [Request]) -> Bool {
+  requests.any(request => request.gate.route.has(channel.cell))
+}
+
+pub fn total_thirst(requests: [Request]) -> Int { requests.sum(request => request.thirst) }
+
+// A channel that leads to several plots only has to fill once.
+pub fn total_filling(network: Network, requests: [Request]) -> Int {
+  fill_minutes * network.channels.count(channel => is_needed(channel, requests))
+}
+
+pub fn minutes_needed(network: Network, requests: [Request]) -> Int {
+  total_thirst(requests) + total_filling(network, requests)
+}
+
+// Returns none if nobody would be served, or if more would wait than one day could make up for.
+pub fn Rota.new(network: Network, owed: [Request], others: [Request]) -> Rota? {
+  proved require every request in owed { network.channels.has(request.gate) }
+  proved require every request in others { network.channels.has(request.gate) }
+  claim if result is some(rota) {
+    rota.owed == owed
+      and rota.network == network
+      and every request in others { rota.served.has(request) or rota.waiting.has(request) }
+  }
+
+  if minutes_needed(network, owed) > day_minutes { return none }
+  (served, waiting) = allot(network, owed, others)
+  if served.is_empty() or minutes_needed(network, waiting) > day_minutes { return none }
+  Rota { network, owed, served, waiting }
+}
+
+// Those who wait today move to the head of the line, so the dry days go round everyone in turn.
+pub fn Rota.tomorrow(self) -> Rota {
+  claim result.owed == @waiting and result.network == @network
+
+  // Nobody is dry for two days running, and nobody is forgotten.
+  claim every request in @waiting { result.served.has(request) }
+  claim every request in @served { result.served.has(request) or result.waiting.has(request) }
+
+  (served, waiting) = allot(@network, @waiting, @served)
+  Rota { network: @network, owed: @waiting, served, waiting }
+}
+
+// Sets aside the shares that are owed, and then takes the others in line, if each still fits.
+fn allot(network: Network, owed: [Request], others: [Request]) -> (List<Request>, List<Request>) {
+  proved require minutes_needed(network, owed) <= day_minutes
+  claim every request in owed { result.0.has(request) }
+  claim every request in others { result.0.has(request) or result.1.has(request) }
+  claim every request in result.0 { owed.has(request) or others.has(request) }
+  claim every request in result.1 { others.has(request) }
+  claim minutes_needed(network, result.0) <= day_minutes
+  claim minutes_needed(network, result.1) <= minutes_needed(network, others)
+  claim if others.size > 0 and minutes_needed(network, others) <= day_minutes { result.0.size > 0 }
+
+  var served: List<Request> = copy owed, waiting = List<Request>()
+  for at, request in others {
+    invariant minutes_needed(network, served) <= day_minutes
+    invariant total_thirst(waiting) <= total_thirst(others[..at])
+    invariant if at > 0 and minutes_needed(network, others) <= day_minutes { served.size > 0 }
+
+    proof fewer_plots_fill_less(network, [request], others)
+    if minutes_needed(network, copy served + [request]) <= day_minutes {
+      served.push(request)
+    } else {
+      waiting.push(request)
+    }
+  }
+
+  proof fewer_plots_fill_less(network, waiting, others)
+  (served, waiting)
+}
+
+proof fn fewer_plots_fill_less(network: Network, few: [Request], many: [Request]) {
+  require every request in few { many.has(request) }
+  claim total_filling(network, few) <= total_filling(network, many)
+}
