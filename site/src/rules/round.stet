@@ -1,0 +1,133 @@
+// The keeper's second decision: the order and the length of the day's turns.
+import ./cell { Cell }
+import ./network { Channel, Network, branches_are_unbroken }
+import ./rota {
+  Request, Rota, day_minutes, fill_minutes, is_needed, minutes_needed, total_filling, total_thirst,
+}
+
+// The water either goes through a channel's gate into `plot`, or just fills that channel.
+pub data Job { channel: Channel, plot: Cell?, minutes: Int }
+
+// `start` counts minutes from dawn.
+pub data Turn { job: Job, start: Int }
+
+pub fn Turn.end(self) -> Int { @start + @job.minutes }
+
+pub type Round { pub readonly turns: List<Turn> }
+  // The turns make up exactly one day, with no gap and no overlap.
+  claim @turns.sum(turn => turn.job.minutes) == day_minutes
+  claim @turns.size > 0 and @turns[0].start == 0
+  claim every turn in @turns { turn.job.minutes > 0 }
+  claim every at in 1..@turns.size { @turns[at].start == @turns[at - 1].end() }
+  // Once the keeper has left the branch below any channel, the water never goes back into it.
+  claim branches_are_unbroken(@turns.map(turn => turn.job.channel))
+
+spec fn meets(job: Job, request: Request) -> Bool {
+  job.plot == request.plot and job.minutes >= request.thirst
+}
+
+pub fn Round.new(rota: Rota) -> Round {
+  // Each plot that's served, and so each that was dry yesterday, has a turn as long as it needs.
+  claim every request in rota.served {
+    any turn in result.turns { meets(turn.job, request) }
+  }
+
+  jobs = in_walking_order(rota.network, fillings(rota) + waterings(rota))
+  turns = end_to_end(jobs)
+  prove turns.map(turn => turn.job.channel) == jobs.map(job => job.channel)
+  Round { turns }
+}
+
+// The turn that's under way at a minute of the day.
+pub fn Round.turn_at(self, minute: Int) -> read Turn {
+  require 0 <= minute < day_minutes
+
+  @turns[@turns.partition_point(turn => turn.end() <= minute)]
+}
+
+fn in_walking_order(network: Network, jobs: [Job]) -> List<Job> {
+  proved require every job in jobs { network.channels.has(job.channel) }
+  claim is_permutation(result, jobs)
+  claim branches_are_unbroken(result.map(job => job.channel))
+
+  sorted = jobs.sorted_by(job => place_on_walk(network, job))
+  proof walks_forward(
+    network.channels,
+    sorted.map(job => job.channel),
+    sorted.map(job => place_on_walk(network, job) / 2),
+  )
+  sorted
+}
+
+// A walk may linger at some channels and pass others by. While it never turns back, it breaks no
+// branch.
+proof fn walks_forward(channels: [Channel], walk: [Channel], places: [Int]) {
+  require branches_are_unbroken(channels), places.size == walk.size
+  require every at, place in places { 0 <= place < channels.size and walk[at] == channels[place] }
+  require every later in 0..places.size {
+    every earlier in 0..later { places[earlier] <= places[later] }
+  }
+
+  claim branches_are_unbroken(walk)
+}
+
+// The keeper fills a channel, opens each of its gates, and then walks on.
+fn place_on_walk(network: Network, job: Job) -> Int {
+  at = network.channels.find(job.channel) else panic("the job's channel isn't in the network")
+  2 * at + if job.plot is none { 0 } else { 1 }
+}
+
+fn fillings(rota: Rota) -> List<Job> {
+  claim result.sum(job => job.minutes) == total_filling(rota.network, rota.served)
+  claim every job in result { job.minutes > 0 and rota.network.channels.has(job.channel) }
+
+  needed = rota.network.channels.filter(channel => is_needed(channel, rota.served))
+  needed.map(channel => Job { channel, plot: none, minutes: fill_minutes })
+}
+
+// Spare time is shared in proportion to thirst. Each plot passes on its fraction of a minute to the
+// next, so that none is lost in rounding.
+fn waterings(rota: Rota) -> List<Job> {
+  claim result.sum(job => job.minutes) == day_minutes - total_filling(rota.network, rota.served)
+  claim every job in result { job.minutes > 0 and rota.network.channels.has(job.channel) }
+  claim every request in rota.served {
+    any job in result { meets(job, request) }
+  }
+
+  spare = day_minutes - minutes_needed(rota.network, rota.served)
+  whole = total_thirst(rota.served)
+  var jobs = List<Job>(), carried = 0
+  for at, request in rota.served {
+    invariant 0 <= carried < whole
+    invariant (jobs.sum(job => job.minutes) - total_thirst(rota.served[..at])) * whole + carried
+      == spare * total_thirst(rota.served[..at])
+
+    due = spare * request.thirst + carried
+    jobs.push(Job {
+      channel: request.gate,
+      plot: request.plot,
+      minutes: request.thirst + due / whole,
+    })
+
+    carried = due % whole
+  }
+
+  jobs
+}
+
+fn end_to_end(jobs: [Job]) -> List<Turn> {
+  claim result.size == jobs.size
+  claim result.sum(turn => turn.job.minutes) == jobs.sum(job => job.minutes)
+  claim every at, job in jobs { result[at].job == job }
+  claim every at, turn in result {
+    turn.start == if at == 0 { 0 } else { result[at - 1].end() }
+  }
+
+  var turns = List<Turn>(), start = 0
+  for job in jobs {
+    turns.push(Turn { job, start })
+    start += job.minutes
+  }
+
+  turns
+}
