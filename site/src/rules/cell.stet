@@ -20,6 +20,12 @@ pub fn Cell.steps_to(self, other: Cell) -> Int {
 
 pub fn Cell.is_beside(self, other: Cell) -> Bool { @steps_to(other) == 1 }
 
+pub fn Cell.shifted(self, columns: Int, rows: Int) -> Cell { Cell(@column + columns, @row + rows) }
+
+pub fn Cell.neighbors(self) -> [Cell; 4] {
+  [@shifted(1, 0), @shifted(0, 1), @shifted(-1, 0), @shifted(0, -1)]
+}
+
 // A name as on a chessboard, such as "C4".
 pub fn Cell.name(self) -> Text {
   require @is_on_map()
