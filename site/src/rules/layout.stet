@@ -53,7 +53,7 @@ pub fn Layout.thirst(self, plot: Plot) -> Thirst { plot.crop.thirst_under(@shade
 // Fails with an Obstacle if the work can't be done there.
 pub fn Layout.after(self, work: Work, cell: Cell) -> Layout {
   if @land.ground(cell) == :rock { fail Obstacle.rock }
-  var next = self
+  var next = copy self
   match work {
     :dig => next.dig(cell)
     :sow(crop) => next.sow(cell, crop)

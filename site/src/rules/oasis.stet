@@ -1,0 +1,132 @@
+// A whole game, as it stands at dawn.
+import ./cell { Cell }
+import ./forecast { Forecast }
+import ./land { Land }
+import ./layout { Layout, Obstacle, Work }
+import ./plot { Plot }
+import ./rota { Request, Rota }
+
+pub type Refusal = blocked(Obstacle) | too_poor(price: Int) | last_plot | too_little_water
+
+pub type Oasis {
+  pub readonly layout: Layout,
+  pub readonly rota: Rota,
+  pub readonly day: Int,
+  pub readonly baskets: Int,
+}
+  claim @baskets >= 0
+  claim @rota.network == @layout.network
+  // The keeper has every plot on the rota, at its true thirst.
+  claim every plot in @layout.plots {
+    is_listed(@layout, plot, @rota.served) or is_listed(@layout, plot, @rota.waiting)
+  }
+
+spec fn is_listed(layout: Layout, plot: Plot, requests: [Request]) -> Bool {
+  any request in requests {
+    request.plot == plot.cell and request.thirst == layout.thirst(plot)
+  }
+}
+
+// The camp that every game starts with, by columns and rows from the spring.
+const camp: List<(Work, Int, Int)> = [
+  (:dig, 1, 0), (:dig, 1, 1), (:dig, 2, 1), (:dig, 3, 1), (:dig, 1, 2), (:dig, 1, 3),
+  (:raise_house, 3, -1), (:raise_house, -1, 3),
+  (:sow(:barley), 3, 0), (:sow(:melons), 0, 3), (:sow(:roses), 0, 2),
+  (:plant_palm, 3, 0), (:plant_palm, 0, 2), (:plant_palm, 0, 2),
+]
+
+pub fn Oasis.new(land: Land) -> Oasis {
+  var layout = Layout(land)
+  for (work, columns, rows) in camp {
+    layout = layout.after(work, land.spring().shifted(columns, rows)) catch _ {
+      panic("the camp doesn't fit this land")
+    }
+  }
+
+  rota = arrange(layout, [], []) else panic("the camp can't be watered")
+  Oasis { layout, rota, day: 1, baskets: 40 }
+}
+
+pub fn Oasis.forecast(self) -> Forecast { Forecast(@layout, @rota) }
+
+pub fn Oasis.price(self, work: Work) -> Int {
+  match work {
+    :dig => 3
+    :sow(crop) => crop.price
+    :plant_palm => 6
+    :raise_house => 15 * max(@layout.houses.size, 2)
+    :clear => 0
+  }
+}
+
+// The plots in the order that the keeper considers them.
+pub fn Oasis.line(self) -> List<Cell> {
+  (@rota.served + @rota.waiting).map(request => request.plot)
+}
+
+pub fn Oasis.owed(self) -> List<Cell> { @rota.owed.map(request => request.plot) }
+
+// Fails with a Refusal if the work can't be done.
+pub fn Oasis.after(self, work: Work, cell: Cell) -> Oasis {
+  claim if succeeds {
+    result.baskets == @baskets - @price(work) and result.day == @day
+  }
+
+  // Nothing that's built can take the water from a plot that was dry yesterday.
+  claim if succeeds {
+    every plot in result.layout.plots {
+      if @owed().has(plot.cell) { is_listed(result.layout, plot, result.rota.owed) }
+    }
+  }
+
+  layout = @layout.after(work, cell) catch obstacle { fail Refusal.blocked(obstacle) }
+  if layout.plots.is_empty() { fail Refusal.last_plot }
+  price = @price(work)
+  if price > @baskets { fail Refusal.too_poor(price) }
+  rota = arrange(layout, @line(), @owed()) else fail Refusal.too_little_water
+  Oasis { ..self, layout, rota, baskets: @baskets - price }
+}
+
+pub fn Oasis.tomorrow(self) -> Oasis {
+  claim result.layout == @layout and result.day == @day + 1
+
+  // A plot that isn't served today is owed tomorrow, and a rota serves all that it owes.
+  claim every plot in @layout.plots {
+    is_listed(@layout, plot, @rota.served) or is_listed(@layout, plot, result.rota.owed)
+  }
+
+  Oasis { ..self, rota: @rota.tomorrow(), day: @day + 1, baskets: @baskets + @forecast().harvest() }
+}
+
+// Puts a layout's plots to the keeper. Those that aren't in the line yet join it at the back.
+fn arrange(layout: Layout, line: [Cell], owed: [Cell]) -> Rota? {
+  claim if result is some(rota) {
+    rota.network == layout.network and every plot in layout.plots {
+      (is_listed(layout, plot, rota.served) or is_listed(layout, plot, rota.waiting))
+        and (not owed.has(plot.cell) or is_listed(layout, plot, rota.owed))
+    }
+  }
+
+  in_line = (try requests(layout)).sorted_by(request => line.find(request.plot) else line.size)
+  Rota(
+    layout.network,
+    in_line.filter(request => owed.has(request.plot)),
+    in_line.filter(request => not owed.has(request.plot)),
+  )
+}
+
+// Returns none if a plot has no channel beside it.
+fn requests(layout: Layout) -> List<Request>? {
+  claim if result is some(found) {
+    (every request in found { layout.network.channels.has(request.gate) })
+      and every plot in layout.plots { is_listed(layout, plot, found) }
+  }
+
+  var found = List<Request>()
+  for plot in layout.plots {
+    gate = try layout.network.channel_beside(plot.cell)
+    found.push(Request { plot: plot.cell, gate, thirst: layout.thirst(plot) })
+  }
+
+  found
+}

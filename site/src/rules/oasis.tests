@@ -1,0 +1,61 @@
+import ./helpers { at, names }
+
+fn Oasis.with_each(self, work: Work, cells: Str) -> Oasis {
+  var next = self
+  for name in cells.words() { next = next.after(work, at(name)) }
+  next
+}
+
+// Nine plots of melons are more than one day can water.
+fn overgrown() -> Oasis {
+  rich = Oasis { ..Oasis(:cliff), baskets: 10_000 }
+  rich
+    .with_each(:dig, "D7 G4")
+    .with_each(:raise_house, "F6 E8")
+    .with_each(:sow(:melons), "E3 G3 E5 F5 E6 C7 E7 D8")
+}
+
+fn dry(oasis: Oasis) -> Text { names(oasis.rota.waiting.map(request => request.plot)) }
+
+test "every land starts with three lush plots" {
+  oasis = Oasis(Land.all[each(0..Land.all.size)])
+  forecast = oasis.forecast()
+  expect forecast.gardens.map(garden => garden.thirst) == [48, 152, 60]
+  expect forecast.filling_minutes() == 6 * 15 and forecast.spare_minutes() == 1440 - 90 - 260
+  expect oasis.tomorrow().baskets == 40 + 4 + 8 + 3
+}
+
+test "a longer branch takes time from every family" {
+  near = Oasis(:cliff).with_each(:sow(:barley), "G4").forecast()
+  far = Oasis(:cliff).with_each(:dig, "G4 H4 H3 I3").with_each(:sow(:barley), "I2").forecast()
+  expect far.filling_minutes() == near.filling_minutes() + 60
+  expect far.shares[0].minutes < near.shares[0].minutes
+  expect far.shares[1].minutes < near.shares[1].minutes
+}
+
+test "work has to be paid for, down to the last basket" {
+  spent = Oasis(:cliff).with_each(:sow(:melons), "E3").with_each(:sow(:roses), "G4")
+  expect spent.baskets == 0
+  expect spent.after(:dig, at("D7")) fails Refusal.too_poor(3)
+}
+
+test "the last plot stays, so that the water has somewhere to go" {
+  expect Oasis(:cliff).with_each(:clear, "F3 C5 C6") fails Refusal.last_plot
+}
+
+test "the newest plots wait first, and building doesn't cost them tomorrow's turn" {
+  expect dry(overgrown()) == "E7 D8"
+  next = overgrown().tomorrow().with_each(:sow(:melons), "G5")
+  expect names(next.owed()) == "E7 D8" and dry(next) == "E6 C7 G5"
+}
+
+test "palms can end a shortage" {
+  expect dry(overgrown().with_each(:plant_palm, "E5 E5 E6 E6 E7 E7 F5")) == ""
+}
+
+test "a plot is refused if it would leave another dry for two days" {
+  sprawl =
+    overgrown().with_each(:dig, "H4 H5 H6 H7 H8 H9 H10 H11").with_each(:raise_house, "J7 J10 F10")
+  full = sprawl.with_each(:sow(:melons), "I7 I8 I9 I10 I11")
+  expect full.with_each(:sow(:melons), "G11") fails Refusal.too_little_water
+}
