@@ -1,0 +1,43 @@
+// The picture of the oasis, from the back layer to the front.
+import ../game
+import ../rules/cell { Cell, all_cells }
+import ./backdrop { Backdrop }
+import ./garden { Bed, Plants }
+import ./ground { Cliffs, Greenery, Soil }
+import ./house { Dwelling }
+import ./projection { standing_at, tilt }
+import ./rock { Rock }
+import ./water { Channels, Spring }
+
+const back_to_front: List<Cell> = all_cells.sorted_by(cell => cell.column + cell.row)
+
+pub view Scene() {
+  live layout = game.oasis.layout
+
+  <svg class="scene" viewBox="-550 -120 1100 810" role="group" aria-label="The oasis">
+    <g aria-hidden="true" pointer-events="none">
+      <Backdrop/>
+      <Cliffs/>
+      <g transform={tilt}>
+        <Soil land={@layout.land}/>
+        <Greenery layout={@layout}/>
+        for garden in game.forecast.gardens key garden.plot.cell { <Bed garden={garden}/> }
+        <Channels rota={game.oasis.rota}/>
+        <Spring cell={@layout.network.spring}/>
+      </g>
+      for cell in back_to_front key cell { <Upright cell={cell}/> }
+    </g>
+  </svg>
+}
+
+view Upright(cell: Cell) {
+  <g transform={standing_at(cell)}>
+    if game.oasis.layout.land.ground(cell) == :rock {
+      <Rock cell={cell}/>
+    } else if game.oasis.layout.house_at(cell) is some(house) {
+      <Dwelling family={house.family}/>
+    } else if game.forecast.garden_at(cell) is some(garden) {
+      <Plants garden={garden}/>
+    }
+  </g>
+}
