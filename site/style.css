@@ -22,6 +22,8 @@
 .family-haddou { --family: #ee7a2b; }
 .dyed { fill: var(--family); }
 
+.toasts { --toasts-inset: auto auto 9.5rem 1rem; }
+
 .scene { display: block; overflow: visible; }
 .window { fill: #4a2c18; }
 

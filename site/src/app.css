@@ -2,7 +2,24 @@
   display: grid;
   grid-template: "stage side" minmax(0, 1fr) "tools side" auto / minmax(0, 1fr) 24rem;
   height: 100dvh;
+  background: var(--paper);
+  color: var(--ink);
 }
 
-.stage { grid-area: stage; position: relative; overflow: hidden; }
-h1 { position: absolute; top: 1rem; left: 1.25rem; margin: 0; }
+.stage { grid-area: stage; overflow: hidden; }
+
+/* The heading floats in the sky, and lets clicks through to the map. */
+header { grid-area: stage; place-self: start; z-index: 1; padding: 1rem 1.25rem; pointer-events: none; }
+h1 { margin: 0 0 0.5rem; font-size: 1.9rem; }
+header p { display: flex; gap: 0.5rem; margin: 0; font-weight: 600; }
+
+#day, #baskets {
+  display: flex;
+  align-items: center;
+  gap: 0.35rem;
+  padding: 0.25rem 0.75rem;
+  border-radius: 1rem;
+  background: var(--paper);
+}
+
+#baskets { background: #f2c45a; }

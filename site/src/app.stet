@@ -1,12 +1,49 @@
 // Turns at the Water: a game about sharing one spring.
-import extra/zoomable { Zoomable }
+import icons { Icon }
+import extra/gestures
+import extra/zoomable { Zoom, Zoomable }
+import widgets/shortcuts
+import widgets/toasts
+import widgets/tooltips
+import ./game
+import ./keys
+import ./panels/toolbar { Toolbar }
 import ./scene/scene { Scene }
 
 view Page() {
-  <main class="game light">
-    <div class="stage">
-      <Zoomable label="Map" fills={true} most={4.0}><Scene/></Zoomable>
+  var listener = shortcuts.Listener()
+
+  <main
+    class="game light"
+    on.keydown={if @listener.press(event, keys.commands) is some(order) { keys.obey(order) }}
+  >
+    <header>
       <h1>"Turns at the Water"</h1>
-    </div>
+      <p>
+        <span id="day">"Day {game.oasis.day}"</span>
+        <span id="baskets">
+          <Icon name={icons.shopping_basket}/>{game.oasis.baskets.with_noun("basket", "baskets")}
+        </span>
+      </p>
+    </header>
+    <Stage/>
+    <Toolbar/>
+    <toasts.ToastList/>
+    <tooltips.Tooltips/>
   </main>
+}
+
+view Stage() {
+  var zoom = Zoom()
+  var zoom_at_press = Zoom()
+  var taps = gestures.Taps()
+
+  // Zoomable zooms in on a double tap. Here that plants two palms, so the zoom is put back.
+  <div
+    class="stage"
+    on.pointerdown={@zoom_at_press = @zoom}
+    on.pointerup={if @taps.is_double(event) { @zoom = @zoom_at_press }}
+  >
+    <Zoomable label="Map" zoom={edit @zoom} fills={true} most={4.0}><Scene/></Zoomable>
+  </div>
 }

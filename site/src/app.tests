@@ -1,8 +1,75 @@
 import test_tabs { css, open_tab }
+import ./helpers { about, text, use }
 
 with test_tabs
 
-test "the first screen shows the camp" {
+test "the first screen shows the camp, and where barley could go" {
   tab = open_tab("/")
-  expect (tab.count(css(".house")), tab.count(css(".bed")), tab.count(css(".palm"))) == (2, 3, 3)
+  expect tab.count(css(".scene .house")) == 2 and tab.count(css(".scene .palm")) == 3
+  expect tab.count(css(".bed")) == 3
+
+  // These are D2, E3, G4, F5, C4, E6 and D7, and the two plots that have other crops.
+  expect tab.count(css(".mark")) == 9
+}
+
+test "work is paid for and drawn, and Undo takes it back" {
+  tab = open_tab("/")
+  use(tab, "channel", "G4")
+  use(tab, "barley", "G3")
+  use(tab, "palm", "G3")
+  expect text(tab, "#baskets") == "21 baskets"
+  expect tab.count(css(".bed.family-amrani")) == 2 and tab.count(css(".scene .palm")) == 4
+  expect about(tab, "G3").starts_with("G3: Amrani barley, in 25% shade. Needs 45 min,")
+
+  for _ in 0..3 { tab.click("Undo") }
+  expect text(tab, "#baskets") == "40 baskets" and about(tab, "G4") == "G4: Sand."
+  expect tab.is_disabled("Undo")
+}
+
+test "work that's refused costs nothing, and says why" {
+  tab = open_tab("/")
+  use(tab, "barley", "H7")
+  expect tab.is_visible("A plot needs a channel beside it.")
+  use(tab, "house", "H7 H6")
+  expect tab.is_visible("That costs 45 baskets. Open the spring to bring in a harvest.")
+  expect text(tab, "#baskets") == "10 baskets" and tab.count(css(".scene .house")) == 3
+}
+
+test "pointing at a cell says what the work would change" {
+  tab = open_tab("/")
+  use(tab, "channel", "G4")
+  use(tab, "barley", "")
+  tab.hover(css("#cell-G3"))
+  expect text(tab, "#hint")
+    == "Barley here, for 10 baskets. Harvest: 15 → 19. Filling: 1 h 30 min → 1 h 45 min. To spare: 18 h 10 min → 16 h 58 min."
+}
+
+test "a double click plants two palms, and doesn't zoom the map" {
+  set_time_limit(120s)
+  tab = open_tab("/")
+  use(tab, "palm", "")
+  before = tab.bounding_box(css("#cell-C6"))
+  tab.double_click(css("#cell-C6"))
+  expect about(tab, "C6").contains("45% shade")
+  expect tab.is_disabled("Zoom out") and tab.bounding_box(css("#cell-C6")) == before
+}
+
+test "dragging a zoomed map builds nothing" {
+  set_time_limit(120s)
+  tab = open_tab("/")
+  use(tab, "house", "")
+  tab.click("Zoom in")
+  tab.drag(css("#cell-F6"), css("#cell-G7"))
+  expect text(tab, "#baskets") == "40 baskets"
+  tab.click(css("#cell-F6"))
+  expect text(tab, "#baskets") == "10 baskets"
+}
+
+test "the keyboard can pick a tool, move, build and undo" {
+  tab = open_tab("/")
+  tab.focus(css("#cell-E5"))
+  for key in ["2", "right", "right", "up", "enter"] { tab.press(key) }
+  expect about(tab, "G4") == "G4: A channel that stays shut today, and so costs no time."
+  tab.press("z")
+  expect about(tab, "G4") == "G4: Sand."
 }

@@ -65,6 +65,11 @@ pub fn Layout.after(self, work: Work, cell: Cell) -> Layout {
   next
 }
 
+pub fn Layout.allows(self, work: Work, cell: Cell) -> Bool {
+  _ = @after(work, cell) catch _ { return false }
+  true
+}
+
 fn Layout.check_vacant(self, cell: Cell) {
   has_water = cell == @network.spring or @network.has(cell)
   if has_water or @plot_at(cell) is not none or @house_at(cell) is not none {

@@ -18,12 +18,6 @@ pub view Backdrop() {
     fill="#e2b07a"
     d="M-2000 200Q-1000 150-760 210Q-540 140-320 210H340Q560 150 800 214Q1100 160 2000 220V1900H-2000Z"
   />
-  <path
-    fill="#d9a168"
-    d="M-2000 380Q-900 280-560 420T0 500 560 430Q900 300 2000 400V1900H-2000Z"
-  />
-  <path
-    fill="#cf935b"
-    d="M-2000 600Q-900 500-560 570T0 690 520 590Q900 520 2000 600V1900H-2000Z"
-  />
+  <path fill="#d9a168" d="M-2000 380Q-900 280-560 420T0 500 560 430Q900 300 2000 400V1900H-2000Z"/>
+  <path fill="#cf935b" d="M-2000 600Q-900 500-560 570T0 690 520 590Q900 520 2000 600V1900H-2000Z"/>
 }

@@ -30,7 +30,7 @@ pub view Plants(garden: Garden) {
   for i, stance in stances(garden.plot) key i { <Palm stance={stance}/> }
 }
 
-view Rows(crop: Crop) {
+pub view Rows(crop: Crop) {
   match crop {
     :barley => {
       <Strokes shape="l-3-7m3 7v-9m0 9l3-7" color="#a9bd4c" width={1.4}/>
@@ -51,7 +51,10 @@ view Rows(crop: Crop) {
 view Strokes(shape: Str, color: Literal, width: F64) {
   <path
     d={plant_spots.map(spot => "M{spot.svg()}{shape}").join("")}
+    fill="none"
     stroke={color}
+    stroke-linecap="round"
+    stroke-linejoin="round"
     stroke-width={width}
   />
 }

@@ -10,7 +10,9 @@ pub view Rock(cell: Cell) {
   height = F64(max(0, 4 - cell.column - cell.row)) * 15.0 + 12.0 + quirk(cell, 22) * 22.0
   foot = outline(cell)
   slope = 0.5 * quirk(cell, 20) - 0.25
-  top = foot.map(corner => corner.times(0.6 + 0.25 * quirk(cell, 21)).raised(height + slope * corner.x))
+  top = foot.map(
+    corner => corner.times(0.6 + 0.25 * quirk(cell, 21)).raised(height + slope * corner.x)
+  )
 
   <path
     d={polygon(foot.map(corner => corner.times(1.12).raised(-2.0)))}

@@ -7,6 +7,7 @@ import ./ground { Cliffs, Greenery, Soil }
 import ./house { Dwelling }
 import ./projection { standing_at, tilt }
 import ./rock { Rock }
+import ./squares { Marks, Squares }
 import ./water { Channels, Spring }
 
 const back_to_front: List<Cell> = all_cells.sorted_by(cell => cell.column + cell.row)
@@ -21,12 +22,14 @@ pub view Scene() {
       <g transform={tilt}>
         <Soil land={@layout.land}/>
         <Greenery layout={@layout}/>
+        <Marks/>
         for garden in game.forecast.gardens key garden.plot.cell { <Bed garden={garden}/> }
         <Channels rota={game.oasis.rota}/>
         <Spring cell={@layout.network.spring}/>
       </g>
       for cell in back_to_front key cell { <Upright cell={cell}/> }
     </g>
+    <g transform={tilt}><Squares/></g>
   </svg>
 }
 

@@ -1,0 +1,32 @@
+// The tool that the player holds, and the cell that they point at.
+import widgets/toasts
+import ./game
+import ./rules/cell { Cell }
+import ./rules/layout { Work }
+import ./words
+
+pub table Tool | title: Str | work: Work? {
+  look         | "Look"     | none
+  channel      | "Channel"  | Work.dig
+  barley       | "Barley"   | Work.sow(:barley)
+  roses        | "Roses"    | Work.sow(:roses)
+  melons       | "Melons"   | Work.sow(:melons)
+  palm         | "Palm"     | Work.plant_palm
+  house        | "House"    | Work.raise_house
+  clear        | "Clear"    | Work.clear
+}
+
+pub var tool = Tool.barley
+pub var pointed: Cell? = none
+
+pub fn pick_up(next: Tool) { @tool = next }
+
+pub fn point_at(cell: Cell?) { @pointed = cell }
+
+pub fn use_on(cell: Cell) {
+  @pointed = cell
+  work = @tool.work else return
+  game.build(work, cell) catch refusal {
+    toasts.show(words.refusal(refusal), kind: :warning, duration: 3s)
+  }
+}

@@ -1,0 +1,14 @@
+import test_tabs { BrowserTab, css }
+
+// Picks up a tool, and presses Enter on each of the named cells. A click on the map would need
+// layout, and so move the test to Chromium, which is much slower.
+pub fn use(tab: BrowserTab, tool: Str, cells: Str) {
+  tab.click(css("#tool-{tool}"))
+  for name in cells.words() { tab.press_in(css("#cell-{name}"), "enter") }
+}
+
+pub fn text(tab: BrowserTab, selector: Str) -> Text { tab.texts(css(selector)).join(" | ") }
+
+pub fn about(tab: BrowserTab, cell: Str) -> Text {
+  tab.attribute(css("#cell-{cell}"), "aria-label") else panic("the cell has no label")
+}

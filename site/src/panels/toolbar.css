@@ -1,0 +1,64 @@
+.toolbar {
+  grid-area: tools;
+  padding: 0.25rem 1rem 0.75rem;
+  border-top: 1px solid var(--rule);
+}
+
+/* The hint's height is fixed, so that the map doesn't move under the pointer. */
+#hint {
+  display: grid;
+  place-items: center;
+  height: 2.75rem;
+  margin: 0 0 0.25rem;
+  overflow-y: auto;
+  line-height: 1.3;
+  text-align: center;
+}
+
+.tools {
+  display: grid;
+  grid-template-columns: repeat(9, minmax(0, 5.5rem));
+  justify-content: center;
+  gap: 0.5rem;
+}
+
+.tool {
+  position: relative;
+  display: grid;
+  justify-content: center;
+  justify-items: center;
+  gap: 0;
+  height: auto;
+  padding: 0.3rem 0;
+  border: 1px solid var(--rule);
+  border-radius: 0.6rem;
+  background: #fffaf0;
+  font-size: 0.8rem;
+  font-weight: 600;
+}
+
+.tool:hover:enabled { background: #fff; }
+.tool:disabled { opacity: 0.45; }
+.tool[aria-pressed="true"] { border-color: #14708a; background: #e2f3f4; box-shadow: 0 0 0 2px #14708a; }
+
+.picture { display: flex; align-items: center; height: 2.6rem; font-size: 1.4rem; }
+svg { height: 100%; max-width: 100%; }
+
+.price {
+  position: absolute;
+  top: -0.4rem;
+  right: -0.25rem;
+  min-width: 1.4rem;
+  padding: 0 0.3rem;
+  border-radius: 1rem;
+  background: #f2c45a;
+  font-size: 0.75rem;
+  text-align: center;
+}
+
+.price.too-dear { background: #e6ddcd; color: #a02c1c; }
+
+@media (max-width: 40rem) {
+  .tools { grid-template-columns: repeat(5, minmax(0, 1fr)); }
+  #hint { height: 3.75rem; font-size: 0.85rem; }
+}

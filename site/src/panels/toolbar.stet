@@ -1,0 +1,87 @@
+// The tools, and a line that says what the one in hand would do.
+import icons { Icon }
+import ../game
+import ../hand { Tool }
+import ../point { Point }
+import ../rules/cell { Cell }
+import ../scene/garden { Rows }
+import ../scene/house { Dwelling }
+import ../scene/palm { Palm, Stance }
+import ../words
+
+pub view Toolbar() {
+  live hint = if hand.pointed is some(cell) { preview(cell) } else { words.advice(hand.tool.work) }
+
+  <section class="toolbar" aria-label="Tools">
+    <p id="hint">{@hint}</p>
+    <div class="tools">
+      for tool in Tool.all { <ToolButton tool={tool}/> }
+      <button
+        class="plain tool"
+        disabled={not game.can_undo}
+        data-tip="Take back today's latest work"
+        data-tip-keys="Z"
+        on.click={game.take_back()}
+      >
+        <span class="picture"><Icon name={icons.undo_2}/></span>
+        "Undo"
+      </button>
+    </div>
+  </section>
+}
+
+fn preview(cell: Cell) -> Text {
+  here = words.place(game.oasis.layout, game.forecast, cell)
+  work = hand.tool.work else return here
+  next = game.oasis.after(work, cell) catch refusal {
+    return if refusal is :blocked(:rock | :occupied) {
+      here
+    } else {
+      "{here} {words.refusal(refusal)}"
+    }
+  }
+
+  "{hand.tool.title} here, for {game.oasis.price(work)} baskets. {words.effects(game.forecast, next.forecast())}"
+}
+
+view ToolButton(tool: Tool) {
+  live price = tool.work.map(work => game.oasis.price(work)) else 0
+
+  <button
+    id="tool-{tool.name}"
+    class="plain tool"
+    aria-pressed={hand.tool == tool}
+    data-tip={words.advice(tool.work)}
+    data-tip-keys="{Int(tool) + 1}"
+    on.click={hand.pick_up(tool)}
+  >
+    <span class="picture"><Picture tool={tool}/></span>
+    {tool.title}
+    if @price > 0 {
+      <span class="price" class.too-dear={@price > game.oasis.baskets}>
+        "{@price}" <span class="sr-only">" baskets"</span>
+      </span>
+    }
+  </button>
+}
+
+view Picture(tool: Tool) {
+  match tool.work {
+    none => <Icon name={icons.eye}/>
+    some(:clear) => <Icon name={icons.shovel}/>
+    some(:dig) => <svg viewBox="-40 -30 80 60" aria-hidden="true" stroke-linecap="round">
+      <path d="M-26-15L26 15M0 0L-22 13" stroke="#d9b67e" stroke-width="18"/>
+      <path d="M-26-15L26 15M0 0L-22 13" stroke="#2fb4d2" stroke-width="9"/>
+    </svg>
+    some(:sow(crop)) => <svg viewBox="-38 -29 76 56" aria-hidden="true">
+      <path d="M0-22L37 0 0 22-37 0Z" fill="#8a623c"/>
+      <Rows crop={crop}/>
+    </svg>
+    some(:plant_palm) => <svg viewBox="-38 -70 80 72" aria-hidden="true">
+      <Palm stance={Stance { foot: Point(0.0, 0.0), size: 1.0, lean: 0.0 }}/>
+    </svg>
+    some(:raise_house) => <svg viewBox="-40 -58 80 78" aria-hidden="true">
+      <Dwelling family={:essafi}/>
+    </svg>
+  }
+}

@@ -1,0 +1,74 @@
+// The cells as controls, which lie invisibly over the picture.
+import ../game
+import ../hand
+import ../rules/cell { Cell, all_cells }
+import ../words
+import ./projection { lying_at }
+
+pub view Squares() {
+  // Tab stops at just one cell, and the arrow keys move on from there.
+  var tab_stop = Cell(4, 4)
+
+  fn step(event: KeyEvent) {
+    next = match event.key {
+      "ArrowRight" => @tab_stop.shifted(1, 0)
+      "ArrowLeft" => @tab_stop.shifted(-1, 0)
+      "ArrowDown" => @tab_stop.shifted(0, 1)
+      "ArrowUp" => @tab_stop.shifted(0, -1)
+      else => return
+    }
+
+    event.prevent_default()
+    event.stop_propagation()
+    if next.is_on_map() { Window.focus("cell-{next.name()}") }
+  }
+
+  <g on.keydown={step(event)} on.pointerleave={hand.point_at(none)}>
+    for cell in all_cells key cell {
+      <rect
+        id="cell-{cell.name()}"
+        class="square"
+        transform={lying_at(cell)}
+        x="-50"
+        y="-50"
+        width="100"
+        height="100"
+        role="button"
+        tabindex={if cell == @tab_stop { 0 } else { -1 }}
+        aria-label="{cell.name()}: {words.place(game.oasis.layout, game.forecast, cell)}"
+        on.pointerenter={hand.point_at(cell)}
+        on.focus={
+          @tab_stop = cell
+          hand.point_at(cell)
+        }
+        on.blur={hand.point_at(none)}
+        on.click={hand.use_on(cell)}
+        on.keydown.enter={hand.use_on(cell)}
+        on.keydown.space.prevent={hand.use_on(cell)}
+      />
+    }
+    if hand.pointed is some(cell) {
+      <rect
+        class="cursor"
+        transform={lying_at(cell)}
+        x="-50"
+        y="-50"
+        width="100"
+        height="100"
+        rx="10"
+      />
+    }
+  </g>
+}
+
+// Marks the cells that suit the tool in hand. A house suits nearly all of them, so it has no marks.
+pub view Marks() {
+  live suitable = match hand.tool.work {
+    none | some(:raise_house) => List<Cell>()
+    some(work) => all_cells.filter(cell => game.oasis.layout.allows(work, cell))
+  }
+
+  for cell in @suitable key cell {
+    <rect class="mark" transform={lying_at(cell)} x="-44" y="-44" width="88" height="88" rx="10"/>
+  }
+}

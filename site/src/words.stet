@@ -1,0 +1,112 @@
+// The sentences that the page makes from the state of the game.
+import ./rules/cell { Cell }
+import ./rules/forecast { Forecast, Garden }
+import ./rules/layout { Layout, Obstacle, Work, longest_walk, plots_per_family }
+import ./rules/oasis { Refusal }
+import ./rules/plot { deep_shade, shade_per_neighbor, shade_per_palm }
+import ./rules/rota { fill_minutes }
+
+const dawn_hour = 6
+
+// The time of day, some minutes after dawn.
+pub fn clock(minute: Int) -> Text {
+  "{((dawn_hour + minute / 60) % 24).zero_pad(2)}:{(minute % 60).zero_pad(2)}"
+}
+
+pub fn span(minutes: Int) -> Text {
+  if minutes < 60 { return "{minutes} min" }
+  if minutes % 60 == 0 { "{minutes / 60} h" } else { "{minutes / 60} h {minutes % 60} min" }
+}
+
+expect clock(0) == "06:00" and clock(1085) == "00:05" and clock(1440) == "06:00"
+expect span(59) == "59 min" and span(60) == "1 h" and span(125) == "2 h 5 min"
+
+pub fn advice(work: Work?) -> Text {
+  chosen = work else return "Point at anything to see how it's doing."
+  match chosen {
+    :dig => "A channel carries the water one step farther. Each one that's used takes {fill_minutes} minutes of the day to fill."
+    :sow(crop) => {
+      in_shade = if crop.baskets_in_deep_shade > crop.baskets {
+        ", or {crop.baskets_in_deep_shade} in {deep_shade}% shade"
+      } else {
+        ""
+      }
+
+      "{crop.title}: {crop.baskets} baskets a day{in_shade}, for {span(crop.thirst)} of water in full sun. Sow on a marked square."
+    }
+    :plant_palm => "A palm cuts its plot's thirst by {shade_per_palm}%, and a plot has room for two. A plot with palms cuts each neighbor's by {shade_per_neighbor}% too."
+    :raise_house => "A house brings a family, who will tend {plots_per_family} plots within {longest_walk} steps of their door."
+    :clear => "Clear a plot and its palms, a house with no plots, or the end of a channel. Nothing is paid back."
+  }
+}
+
+pub fn refusal(reason: Refusal) -> Text {
+  match reason {
+    :blocked(cause) => obstacle(cause)
+    :too_poor(price) => "That costs {price} baskets. Open the spring to bring in a harvest."
+    :last_plot => "The spring needs at least one plot to run to."
+    :too_little_water =>
+      "The keeper refuses: some plot would be dry for two days running. Save water elsewhere first."
+  }
+}
+
+fn obstacle(cause: Obstacle) -> Text {
+  match cause {
+    :rock => "That's solid rock."
+    :occupied => "Something is there already."
+    :no_water_beside => "A channel has to start beside the spring or another channel."
+    :no_channel_beside => "A plot needs a channel beside it."
+    :no_family_near => "No family within {longest_walk} steps has hands free. Build a house nearby."
+    :not_a_plot => "Palms are planted in plots."
+    :enough_palms => "That plot has two palms already."
+    :enough_houses => "All eight families have a house."
+    :nothing_to_clear => "There's nothing to clear there."
+    :feeds_channels => "Clear a branch from its far end."
+    :feeds_plots => "A plot still depends on that channel."
+    :tends_plots => "That family still has plots to tend."
+  }
+}
+
+pub fn place(layout: Layout, forecast: Forecast, cell: Cell) -> Text {
+  if forecast.garden_at(cell) is some(found) { return garden(found) }
+  if layout.house_at(cell) is some(house) {
+    return "The {house.family.title} house. They tend {layout.plots_of(house.family)} of a possible {plots_per_family} plots."
+  }
+
+  if forecast.fillings().first_where(turn => turn.job.channel.cell == cell) is some(turn) {
+    return "A channel, which fills from {clock(turn.start)} to {clock(turn.end())}."
+  }
+
+  if layout.network.has(cell) {
+    return "A channel that stays shut today, and so costs no time."
+  }
+
+  match layout.land.ground(cell) {
+    :sand => "Sand."
+    :silt => "Silt, where a crop gives twice as much."
+    :rock => "Rock."
+    :spring => "The spring."
+  }
+}
+
+fn garden(it: Garden) -> Text {
+  soil = if it.is_on_silt { " on silt" } else { "" }
+  need = "{it.plot.family.title} {it.plot.crop.name}{soil}, in {it.shade}% shade. Needs {span(it.thirst)}"
+  turn = it.turn else return "{need}. Dry today, and promised water tomorrow."
+  promise = if it.is_owed { ", as promised yesterday" } else { "" }
+  lush = if it.watering() == :lush { ", with one for being lush" } else { "" }
+  "{need}, and gets {span(it.minutes())} at {clock(turn.start)}{promise}. Gives {it.baskets()} baskets{lush}."
+}
+
+// What some work would change about today.
+pub fn effects(before: Forecast, after: Forecast) -> Text {
+  changes = [
+    ("Harvest", "{before.harvest()}", "{after.harvest()}"),
+    ("Filling", span(before.filling_minutes()), span(after.filling_minutes())),
+    ("To spare", span(before.spare_minutes()), span(after.spare_minutes())),
+    ("Dry plots", "{before.dry_plots()}", "{after.dry_plots()}"),
+  ].filter(((_, from, to)) => from != to)
+
+  if changes.is_empty() { return "Today's totals stay as they are." }
+  changes.map(((what, from, to)) => "{what}: {from} → {to}.").join(" ")
+}
