@@ -7,6 +7,7 @@ import widgets/toasts
 import widgets/tooltips
 import ./game
 import ./keys
+import ./panels/side { Side }
 import ./panels/toolbar { Toolbar }
 import ./scene/scene { Scene }
 
@@ -28,6 +29,7 @@ view Page() {
     </header>
     <Stage/>
     <Toolbar/>
+    <Side/>
     <toasts.ToastList/>
     <tooltips.Tooltips/>
   </main>

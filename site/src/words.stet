@@ -3,15 +3,15 @@ import ./rules/cell { Cell }
 import ./rules/forecast { Forecast, Garden }
 import ./rules/layout { Layout, Obstacle, Work, longest_walk, plots_per_family }
 import ./rules/oasis { Refusal }
-import ./rules/plot { deep_shade, shade_per_neighbor, shade_per_palm }
+import ./rules/plot { Plot, deep_shade, shade_per_neighbor, shade_per_palm }
 import ./rules/rota { fill_minutes }
 
 const dawn_hour = 6
 
+pub fn hour(minute: Int) -> Int { (dawn_hour + minute / 60) % 24 }
+
 // The time of day, some minutes after dawn.
-pub fn clock(minute: Int) -> Text {
-  "{((dawn_hour + minute / 60) % 24).zero_pad(2)}:{(minute % 60).zero_pad(2)}"
-}
+pub fn clock(minute: Int) -> Text { "{hour(minute).zero_pad(2)}:{(minute % 60).zero_pad(2)}" }
 
 pub fn span(minutes: Int) -> Text {
   if minutes < 60 { return "{minutes} min" }
@@ -89,9 +89,11 @@ pub fn place(layout: Layout, forecast: Forecast, cell: Cell) -> Text {
   }
 }
 
+pub fn owner_and_crop(plot: Plot) -> Text { "{plot.family.title} {plot.crop.name}" }
+
 fn garden(it: Garden) -> Text {
   soil = if it.is_on_silt { " on silt" } else { "" }
-  need = "{it.plot.family.title} {it.plot.crop.name}{soil}, in {it.shade}% shade. Needs {span(it.thirst)}"
+  need = "{owner_and_crop(it.plot)}{soil}, in {it.shade}% shade. Needs {span(it.thirst)}"
   turn = it.turn else return "{need}. Dry today, and promised water tomorrow."
   promise = if it.is_owed { ", as promised yesterday" } else { "" }
   lush = if it.watering() == :lush { ", with one for being lush" } else { "" }

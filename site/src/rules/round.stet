@@ -8,6 +8,9 @@ import ./rota {
 // The water either goes through a channel's gate into `plot`, or just fills that channel.
 pub data Job { channel: Channel, plot: Cell?, minutes: Int }
 
+// The cell that the water is running into.
+pub fn Job.cell(self) -> Cell { @plot else @channel.cell }
+
 // `start` counts minutes from dawn.
 pub data Turn { job: Job, start: Int }
 

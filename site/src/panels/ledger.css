@@ -1,0 +1,13 @@
+.leaf { margin: 0; padding: 0.5rem 0 0; }
+
+ul { margin: 0; padding: 0; list-style: none; }
+li { display: flex; align-items: center; gap: 0.5rem; margin: 0; padding: 0.1rem 0; }
+b { margin-left: auto; font-variant-numeric: tabular-nums; font-weight: 600; white-space: nowrap; }
+small { color: var(--faint-ink); }
+.dry { color: #a02c1c; font-weight: 600; }
+
+.swatch { width: 0.9rem; height: 0.9rem; border-radius: 0.2rem; background: var(--family); }
+.hatched { background: repeating-linear-gradient(135deg, #7d6a52 0 1.5px, #d9cbb0 1.5px 4px); }
+
+#total { margin-top: 0.3rem; padding-top: 0.3rem; border-top: 1px solid var(--rule); }
+#shortage { margin: 0.5rem 0 0; padding: 0.4rem 0.7rem; border-radius: 0.5rem; background: #f8dcc8; color: #7d2314; }
