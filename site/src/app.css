@@ -10,7 +10,8 @@
 
 /* The heading floats in the sky, and lets clicks through to the map. */
 header { grid-area: stage; place-self: start; z-index: 1; padding: 1rem 1.25rem; pointer-events: none; }
-h1 { margin: 0 0 0.5rem; font-size: 1.9rem; }
+h1 { margin: 0 0 0.5rem; font-size: 1.9rem; transition: color 0.4s; }
+h1.moonlit { color: var(--paper); }
 header p { display: flex; gap: 0.5rem; margin: 0; font-weight: 600; }
 
 #day, #baskets {

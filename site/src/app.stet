@@ -9,6 +9,7 @@ import ./game
 import ./keys
 import ./panels/side { Side }
 import ./panels/toolbar { Toolbar }
+import ./scene/light
 import ./scene/scene { Scene }
 
 view Page() {
@@ -19,7 +20,7 @@ view Page() {
     on.keydown={if @listener.press(event, keys.commands) is some(order) { keys.obey(order) }}
   >
     <header>
-      <h1>"Turns at the Water"</h1>
+      <h1 class.moonlit={light.darkness > 0.5}>"Turns at the Water"</h1>
       <p>
         <span id="day">"Day {game.oasis.day}"</span>
         <span id="baskets">

@@ -18,3 +18,8 @@ pub fn build(work: Work, cell: Cell) {
 }
 
 pub fn take_back() { @history.undo(edit @oasis) }
+
+pub fn end_day() {
+  @history.clear()
+  @oasis = @oasis.tomorrow()
+}

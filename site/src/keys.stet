@@ -1,19 +1,26 @@
 // The keyboard's shortcuts.
 import widgets/shortcuts { Command }
-import ./game
+import ./day
 import ./hand { Tool }
 
-pub type Order = pick_up(Tool) | take_back
+pub type Order = pick_up(Tool) | take_back | open_or_pause | skip
 
 pub live commands: List<Command<Order>> = Tool.all.map(tool => Command {
   id: Order.pick_up(tool),
   label: tool.title,
   keys: "{Int(tool) + 1}",
-}) + [Command { id: Order.take_back, label: "Undo", keys: "z" }]
+})
+  + [
+    Command { id: Order.take_back, label: "Undo", keys: "z" },
+    Command { id: Order.open_or_pause, label: "Open the spring, or pause", keys: "p" },
+    Command { id: Order.skip, label: "Skip to dawn", keys: "s" },
+  ]
 
 pub fn obey(order: Order) {
   match order {
     :pick_up(tool) => hand.pick_up(tool)
-    :take_back => game.take_back()
+    :take_back => hand.take_back()
+    :open_or_pause => day.open_or_pause()
+    :skip => day.finish()
   }
 }

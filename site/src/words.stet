@@ -4,6 +4,7 @@ import ./rules/forecast { Forecast, Garden }
 import ./rules/layout { Layout, Obstacle, Work, longest_walk, plots_per_family }
 import ./rules/oasis { Refusal }
 import ./rules/plot { Plot, deep_shade, shade_per_neighbor, shade_per_palm }
+import ./rules/round { Turn }
 import ./rules/rota { fill_minutes }
 
 const dawn_hour = 6
@@ -39,6 +40,23 @@ pub fn advice(work: Work?) -> Text {
     :clear => "Clear a plot and its palms, a house with no plots, or the end of a channel. Nothing is paid back."
   }
 }
+
+pub fn doing(forecast: Forecast, now: Turn?) -> Text {
+  turn = now else {
+    plots = forecast.watered().size.with_noun("plot", "plots")
+    return "Today's round will water {plots} and bring in {forecast.harvest()} baskets."
+  }
+
+  work = if forecast.garden_for(turn) is some(it) {
+    "Watering the {owner_and_crop(it.plot)}"
+  } else {
+    "Filling the dry channel"
+  }
+
+  "{work} at {turn.job.cell().name()}, until {clock(turn.end())}."
+}
+
+pub const round_has_begun = "The round has begun. Work starts again at dawn."
 
 pub fn refusal(reason: Refusal) -> Text {
   match reason {

@@ -4,7 +4,7 @@ import ../hand
 import ../point { line }
 import ../rules/round { Turn }
 import ../words
-import ./dial { Band, sector }
+import ./dial { Band, label_spots, sector }
 
 pub view Board(minute: F64) {
   <svg
@@ -37,21 +37,25 @@ pub view Board(minute: F64) {
 // Pointing at a turn picks out its cell on the map, and the other way round.
 view Sector(turn: Turn) {
   live cell = turn.job.cell()
+  live family = game.forecast.garden_for(turn)?.plot.family
 
   <path
-    class="sector family-{game.forecast.garden_for(turn)?.plot.family.name else "none"}"
-    class.filling={turn.job.plot is none}
+    class="sector family-{@family?.name else "none"}"
+    class.filling={@family is none}
     class.pointed={hand.pointed == @cell}
     d={sector(turn.start, turn.end())}
     on.pointerenter={hand.point_at(@cell)}
   />
+  if @family is some(family) {
+    for i, at in label_spots(turn.start, turn.end()) key i {
+      <text class="initial" x={at.x} y={at.y}>{family.title.first_bytes(1)}</text>
+    }
+  }
 }
 
 view Hours(band: Band) {
-  middle = (band.inner + band.outer) / 2.0
-
-  <text class="caption" x={-middle} y="-12">"{band.name}rise"</text>
-  <text class="caption" x={middle} y="-12">"{band.name}set"</text>
+  <text class="caption" x={-band.middle()} y="-12">"{band.name}rise"</text>
+  <text class="caption" x={band.middle()} y="-12">"{band.name}set"</text>
   for hour in 0..=12 {
     minute = band.start + 60 * hour
     <path

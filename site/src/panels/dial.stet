@@ -5,9 +5,9 @@ import ../rules/rota { day_minutes }
 
 const half_day = day_minutes / 2
 
-pub table Band | start: Int | inner: F64 | outer: F64 {
-  sun          | 0          | 120.0      | 166.0
-  moon         | half_day   | 50.0       | 92.0
+pub table Band | start: Int | inner: F64 | outer: F64 | letter_minutes: Int {
+  sun          | 0          | 120.0      | 166.0      | 20
+  moon         | half_day   | 50.0       | 92.0       | 35
 }
 
 pub fn Band.at(minute: F64) -> Band {
@@ -22,13 +22,25 @@ pub fn Band.point(self, radius: F64, minute: Int) -> Point {
   Point.polar(radius, @angle(F64(minute)))
 }
 
-// The outline of a stretch of time. One that runs past dusk has a piece on each band.
-pub fn sector(from: Int, to: Int) -> Text {
-  Band.all.map(band => band.piece(max(from, band.start), min(to, band.start + half_day))).join("")
+// A stretch of time that runs past dusk has a piece on each band.
+fn pieces(from: Int, to: Int) -> List<(Band, Int, Int)> {
+  clipped = Band.all.map(band => (band, max(from, band.start), min(to, band.start + half_day)))
+  clipped.filter(((_, start, end)) => start < end)
 }
 
-fn Band.piece(self, from: Int, to: Int) -> Text {
-  if from >= to { return "" }
+pub fn sector(from: Int, to: Int) -> Text {
+  pieces(from, to).map(((band, start, end)) => band.outline(start, end)).join("")
+}
+
+// The middle of each piece that has room for a letter.
+pub fn label_spots(from: Int, to: Int) -> List<Point> {
+  roomy = pieces(from, to).filter(((band, start, end)) => end - start >= band.letter_minutes)
+  roomy.map(((band, start, end)) => band.point(band.middle(), (start + end) / 2))
+}
+
+pub fn Band.middle(self) -> F64 { (@inner + @outer) / 2.0 }
+
+fn Band.outline(self, from: Int, to: Int) -> Text {
   "M{@point(@outer, from).svg()}A{@outer} {@outer} 0 0 0 {@point(@outer, to).svg()}"
     + "L{@point(@inner, to).svg()}A{@inner} {@inner} 0 0 1 {@point(@inner, from).svg()}Z"
 }

@@ -7,3 +7,9 @@ aside {
   overflow-y: auto;
   border-left: 1px solid var(--rule);
 }
+
+.now { display: flex; flex: none; align-items: center; gap: 0.8rem; min-height: 2.6rem; margin: 0; line-height: 1.3; }
+#clock { font: 600 1.8rem var(--font-heading); font-variant-numeric: tabular-nums lining-nums; }
+
+.controls { display: grid; grid-template-columns: 3fr 2fr; gap: 0.5rem; }
+.controls button { min-height: 2.6rem; }

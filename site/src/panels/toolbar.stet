@@ -1,5 +1,6 @@
 // The tools, and a line that says what the one in hand would do.
 import icons { Icon }
+import ../day
 import ../game
 import ../hand { Tool }
 import ../point { Point }
@@ -10,7 +11,11 @@ import ../scene/palm { Palm, Stance }
 import ../words
 
 pub view Toolbar() {
-  live hint = if hand.pointed is some(cell) { preview(cell) } else { words.advice(hand.tool.work) }
+  live hint = match hand.pointed {
+    some(cell) => preview(cell)
+    none if day.phase == :dawn => words.advice(hand.tool.work)
+    none => words.round_has_begun
+  }
 
   <section class="toolbar" aria-label="Tools">
     <p id="hint">{@hint}</p>
@@ -18,10 +23,10 @@ pub view Toolbar() {
       for tool in Tool.all { <ToolButton tool={tool}/> }
       <button
         class="plain tool"
-        disabled={not game.can_undo}
+        disabled={not hand.can_take_back}
         data-tip="Take back today's latest work"
         data-tip-keys="Z"
-        on.click={game.take_back()}
+        on.click={hand.take_back()}
       >
         <span class="picture"><Icon name={icons.undo_2}/></span>
         "Undo"
@@ -32,6 +37,7 @@ pub view Toolbar() {
 
 fn preview(cell: Cell) -> Text {
   here = words.place(game.oasis.layout, game.forecast, cell)
+  if day.phase != :dawn { return here }
   work = hand.tool.work else return here
   next = game.oasis.after(work, cell) catch refusal {
     return if refusal is :blocked(:rock | :occupied) {

@@ -1,4 +1,5 @@
 // The sky and the dunes. They run far past the picture's edges, to fill a frame of any shape.
+import ./light { Heavens }
 
 pub view Backdrop() {
   <linearGradient id="sky" gradientUnits="userSpaceOnUse" x1="0" y1="-200" x2="0" y2="130">
@@ -6,6 +7,7 @@ pub view Backdrop() {
     <stop offset="1" stop-color="#f8ecd0"/>
   </linearGradient>
   <rect x="-2000" y="-1200" width="4000" height="1400" fill="url(#sky)"/>
+  <Heavens/>
   <path
     fill="#d9ae9a"
     d="M-2000 200V110L-900 90-760 60-690 92-600 104-420 110-380 78-310 72-280 96-230 88-200 52-120 46 90 60 150 38 220 44 250 84 310 80 350 108 620 112 680 70 790 64 850 100 2000 110V200Z"

@@ -1,4 +1,5 @@
 // A plot's bed of earth, and the plants that stand in it.
+import ../day
 import ../point { Point }
 import ../rules/forecast { Garden }
 import ../rules/plot { Crop }
@@ -10,6 +11,8 @@ const plant_spots: List<Point> =
   List.filled_by(9, i => tilted(Point(F64(i % 3 * 24 - 24), F64(i / 3 * 24 - 24))))
 
 pub view Bed(garden: Garden) {
+  live is_wet = garden.turn is some(turn) and turn.start <= day.done_until
+
   <g class="bed family-{garden.plot.family.name}" transform={lying_at(garden.plot.cell)}>
     <rect
       class="earth"
@@ -20,6 +23,9 @@ pub view Bed(garden: Garden) {
       height="84"
       rx="8"
     />
+    if @is_wet {
+      <path class="furrows" d="M-34-34H34V34H-34ZM-34-12H34M-34 12H34"/>
+    }
   </g>
 }
 

@@ -1,5 +1,8 @@
 // The picture of the oasis, from the back layer to the front.
+import ../day
 import ../game
+import ./keeper { Keeper, Sign }
+import ./light { Night, Shadows }
 import ../rules/cell { Cell, all_cells }
 import ./backdrop { Backdrop }
 import ./garden { Bed, Plants }
@@ -8,7 +11,7 @@ import ./house { Dwelling }
 import ./projection { standing_at, tilt }
 import ./rock { Rock }
 import ./squares { Marks, Squares }
-import ./water { Channels, Spring }
+import ./water { Channels, Course, Spring, Stream }
 
 const back_to_front: List<Cell> = all_cells.sorted_by(cell => cell.column + cell.row)
 
@@ -22,12 +25,18 @@ pub view Scene() {
       <g transform={tilt}>
         <Soil land={@layout.land}/>
         <Greenery layout={@layout}/>
-        <Marks/>
+        if day.phase == :dawn { <Marks/> }
         for garden in game.forecast.gardens key garden.plot.cell { <Bed garden={garden}/> }
         <Channels rota={game.oasis.rota}/>
+        <Course network={@layout.network} turns={game.forecast.round.turns}/>
+        if day.turn is some(turn) { <Stream network={@layout.network} turn={turn}/> }
         <Spring cell={@layout.network.spring}/>
       </g>
+      <Shadows layout={@layout}/>
       for cell in back_to_front key cell { <Upright cell={cell}/> }
+      <Night layout={@layout}/>
+      <Keeper/>
+      for garden in game.forecast.gardens key garden.plot.cell { <Sign garden={garden}/> }
     </g>
     <g transform={tilt}><Squares/></g>
   </svg>

@@ -7,3 +7,9 @@ path, .stones, .ring { fill: none; stroke-linecap: round; stroke-linejoin: round
 
 .stones { stroke: #fbeecf; stroke-width: 15; stroke-dasharray: 10 16; }
 .ring { stroke: #d9f7fa; stroke-width: 2.5; stroke-dasharray: 34 26; opacity: 0.7; }
+
+.planned { stroke: #8fe3f2; stroke-width: 9; stroke-dasharray: 0 20; }
+.damp { stroke: #6fa3a3; stroke-width: 24; }
+.stream { stroke: var(--water); stroke-width: 27; }
+.stream.gate { stroke-width: 14; }
+.glints { stroke: #e4fbff; stroke-width: 5; stroke-dasharray: 14 30; }

@@ -1,0 +1,50 @@
+// The passing of the day. Time stands still at dawn until the spring is opened, and the oasis
+// itself only changes when the next dawn comes.
+import ./game
+import ./rules/rota { day_minutes }
+import ./rules/round { Turn }
+
+const seconds_per_day = 12.0
+
+pub type Phase = dawn | flowing | paused
+
+pub var phase = Phase.dawn
+pub var minute = 0.0
+
+pub live whole_minute = @minute.floor().to_int_clamped(0, day_minutes - 1)
+
+pub live turn: Turn? = if @phase == :dawn {
+  none
+} else {
+  game.forecast.round.turn_at(@whole_minute)
+}
+
+// Every turn that ends by this minute is over.
+pub live done_until = @turn?.start else 0
+
+pub fn open_or_pause() {
+  @phase = if @phase == :flowing { :paused } else { :flowing }
+}
+
+pub fn finish() {
+  if @phase == :dawn { return }
+  rewind()
+  game.end_day()
+}
+
+pub fn rewind() { (@phase, @minute) = (:dawn, 0.0) }
+
+task flow {
+  run while @phase == :flowing
+
+  var last_frame = await Window.next_frame()
+  loop {
+    now = await Window.next_frame()
+
+    // A hidden tab gets no frames, and the day shouldn't pass unseen.
+    seconds = min(now - last_frame, 250.0) / 1000.0
+    last_frame = now
+    @minute += F64(day_minutes) * seconds / seconds_per_day
+    if @minute >= F64(day_minutes) { finish() }
+  }
+}

@@ -1,0 +1,64 @@
+import test_tabs { BrowserTab, css, open_tab, wait }
+import ./helpers { text, use }
+
+with test_tabs
+
+// Two hours pass in each second.
+fn opened_for(time: Duration) -> BrowserTab {
+  tab = open_tab("/")
+  tab.set_frame_rate(4)
+  tab.click("Open the spring")
+  wait(time)
+  tab
+}
+
+test "the shadow, the words and the water all follow the same turn" {
+  tab = opened_for(2s)
+  expect text(tab, "#clock") == "10:00"
+  expect tab.attribute(css("#shadow"), "transform") == "rotate(120.0)"
+  expect text(tab, "#doing") == "Watering the Bakkar roses at C5, until 11:57."
+  expect tab.attribute(css("#stream"), "d") == "M250.0 250.0L350.0 250.0L350.0 350.0L350.0 450.0"
+  expect tab.count(css("#night")) == 0 and tab.count(css(".furrows")) == 1
+
+  wait(8s)
+  expect text(tab, "#clock") == "02:00"
+  expect tab.attribute(css("#shadow"), "transform") == "rotate(60.0)"
+  expect tab.attribute(css("#stream"), "d")
+    == "M250.0 250.0L350.0 250.0L350.0 350.0L450.0 350.0L550.0 350.0"
+  expect tab.count(css("#night")) == 1 and text(tab, ".gain") == "+8 | +3"
+}
+
+test "the day brings in the harvest that was promised, once, and waits at dawn" {
+  tab = opened_for(40s)
+  expect text(tab, "#day, #baskets, #clock") == "Day 2 | 55 baskets | 06:00"
+  expect text(tab, "#doing") == "Today's round will water 3 plots and bring in 15 baskets."
+}
+
+test "a pause holds the shadow" {
+  tab = opened_for(2s)
+  tab.click("Pause")
+  wait(30s)
+  expect text(tab, "#day, #clock") == "Day 1 | 10:00"
+  tab.click("Go on")
+  wait(11s)
+  expect text(tab, "#day") == "Day 2"
+}
+
+test "skipping twice ends just one day" {
+  tab = opened_for(1s)
+  tab.click("Skip to dawn")
+  tab.press("s")
+  expect text(tab, "#day, #baskets") == "Day 2 | 55 baskets"
+}
+
+test "a round that has begun can't be changed, and nor can yesterday" {
+  tab = open_tab("/")
+  use(tab, "barley", "E3")
+  tab.press("p")
+  use(tab, "barley", "G4")
+  tab.press("z")
+  expect tab.has_text(css(".toast"), "The round has begun. Work starts again at dawn.")
+  tab.press("s")
+  tab.press("z")
+  expect tab.count(css(".bed")) == 4 and text(tab, "#day") == "Day 2"
+}
