@@ -7,6 +7,7 @@ import widgets/toasts
 import widgets/tooltips
 import ./game
 import ./keys
+import ./panels/goal_card { GoalCard }
 import ./panels/side { Side }
 import ./panels/toolbar { Toolbar }
 import ./scene/light
@@ -28,6 +29,7 @@ view Page() {
         </span>
       </p>
     </header>
+    <GoalCard/>
     <Stage/>
     <Toolbar/>
     <Side/>

@@ -1,5 +1,6 @@
 // The passing of the day. Time stands still at dawn until the spring is opened, and the oasis
 // itself only changes when the next dawn comes.
+import widgets/toasts
 import ./game
 import ./rules/rota { day_minutes }
 import ./rules/round { Turn }
@@ -29,6 +30,13 @@ pub fn open_or_pause() {
 pub fn finish() {
   if @phase == :dawn { return }
   rewind()
+  if game.oasis.goal() is some(goal) and goal.is_met_by(game.forecast) {
+    toasts.show(
+      "{goal.title}! The goal is met, and you have {goal.reward} baskets more.",
+      kind: :success,
+    )
+  }
+
   game.end_day()
 }
 

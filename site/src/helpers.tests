@@ -12,3 +12,8 @@ pub fn text(tab: BrowserTab, selector: Str) -> Text { tab.texts(css(selector)).j
 pub fn about(tab: BrowserTab, cell: Str) -> Text {
   tab.attribute(css("#cell-{cell}"), "aria-label") else panic("the cell has no label")
 }
+
+pub fn pass_day(tab: BrowserTab) {
+  tab.click("Open the spring")
+  tab.click("Skip to dawn")
+}

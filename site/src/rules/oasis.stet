@@ -1,6 +1,7 @@
 // A whole game, as it stands at dawn.
 import ./cell { Cell }
 import ./forecast { Forecast }
+import ./goal { Goal, goals }
 import ./land { Land }
 import ./layout { Layout, Obstacle, Work }
 import ./plot { Plot }
@@ -13,6 +14,7 @@ pub type Oasis {
   pub readonly rota: Rota,
   pub readonly day: Int,
   pub readonly baskets: Int,
+  pub readonly goals_met: Size = 0,
 }
   claim @baskets >= 0
   claim @rota.network == @layout.network
@@ -48,6 +50,9 @@ pub fn Oasis.new(land: Land) -> Oasis {
 }
 
 pub fn Oasis.forecast(self) -> Forecast { Forecast(@layout, @rota) }
+
+// This is none once every goal is met.
+pub fn Oasis.goal(self) -> Goal? { goals.get(@goals_met) }
 
 pub fn Oasis.price(self, work: Work) -> Int {
   match work {
@@ -95,7 +100,20 @@ pub fn Oasis.tomorrow(self) -> Oasis {
     is_listed(@layout, plot, @rota.served) or is_listed(@layout, plot, result.rota.owed)
   }
 
-  Oasis { ..self, rota: @rota.tomorrow(), day: @day + 1, baskets: @baskets + @forecast().harvest() }
+  today = @forecast()
+  var next = Oasis {
+    ..self,
+    rota: @rota.tomorrow(),
+    day: @day + 1,
+    baskets: @baskets + today.harvest(),
+  }
+
+  if @goal() is some(goal) and goal.is_met_by(today) {
+    next.goals_met += 1
+    next.baskets += goal.reward
+  }
+
+  next
 }
 
 // Puts a layout's plots to the keeper. Those that aren't in the line yet join it at the back.

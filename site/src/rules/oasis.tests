@@ -1,4 +1,5 @@
 import ./helpers { at, names }
+import ./plans { great_oasis }
 
 fn Oasis.with_each(self, work: Work, cells: Str) -> Oasis {
   var next = self
@@ -58,4 +59,17 @@ test "a plot is refused if it would leave another dry for two days" {
     overgrown().with_each(:dig, "H4 H5 H6 H7 H8 H9 H10 H11").with_each(:raise_house, "J7 J10 F10")
   full = sprawl.with_each(:sow(:melons), "I7 I8 I9 I10 I11")
   expect full.with_each(:sow(:melons), "G11") fails Refusal.too_little_water
+}
+
+test "a goal is rewarded at the next dawn, and just once" {
+  five_plots = Oasis(:cliff).with_each(:sow(:barley), "E3 G4")
+  expect five_plots.tomorrow().goals_met == 0
+  next = five_plots.with_each(:sow(:barley), "D7").tomorrow()
+  expect next.goals_met == 1 and next.baskets == 10 + 27 + 20
+  expect next.tomorrow().goals_met == 1 and next.tomorrow().baskets == 57 + 27
+}
+
+test "every goal can be met on every land" {
+  oasis = great_oasis(Land.all[each(0..Land.all.size)])
+  expect oasis.tomorrow().tomorrow().goal() is none
 }

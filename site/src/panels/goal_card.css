@@ -1,0 +1,22 @@
+.goal {
+  grid-area: stage;
+  place-self: start end;
+  z-index: 1;
+  display: grid;
+  gap: 0.3rem;
+  width: 19rem;
+  margin: 0.9rem;
+  padding: 0.6rem 0.9rem 0.75rem;
+  border-radius: 0.7rem;
+  background: #fbf3e2ee;
+  box-shadow: 0 2px 10px #3b261526;
+  font-size: 0.85rem;
+  line-height: 1.3;
+  pointer-events: none;
+}
+
+h2 { display: flex; align-items: baseline; justify-content: space-between; margin: 0; font-size: 1.2rem; }
+small { color: var(--faint-ink); font: 0.75rem var(--font-sans); }
+p { margin: 0; }
+label { display: grid; grid-template-columns: 11rem 1fr; align-items: center; font-size: 0.8rem; font-weight: 600; }
+progress { width: 100%; }
