@@ -29,7 +29,6 @@ pub fn open_or_pause() {
 
 pub fn finish() {
   if @phase == :dawn { return }
-  rewind()
   if game.oasis.goal() is some(goal) and goal.is_met_by(game.forecast) {
     toasts.show(
       "{goal.title}! The goal is met, and you have {goal.reward} baskets more.",

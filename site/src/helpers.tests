@@ -1,4 +1,6 @@
-import test_tabs { BrowserTab, css }
+import json
+import test_tabs { BrowserTab, css, open_tab }
+import ./rules/oasis { Oasis }
 
 // Picks up a tool, and presses Enter on each of the named cells. A click on the map would need
 // layout, and so move the test to Chromium, which is much slower.
@@ -16,4 +18,10 @@ pub fn about(tab: BrowserTab, cell: Str) -> Text {
 pub fn pass_day(tab: BrowserTab) {
   tab.click("Open the spring")
   tab.click("Skip to dawn")
+}
+
+pub fn open_game(oasis: Oasis) -> BrowserTab {
+  tab = open_tab("/")
+  tab.store(:local, "oasis", json.encode(oasis))
+  tab
 }

@@ -1,4 +1,5 @@
 // A whole game, as it stands at dawn.
+import json { Json }
 import ./cell { Cell }
 import ./forecast { Forecast }
 import ./goal { Goal, goals }
@@ -6,6 +7,7 @@ import ./land { Land }
 import ./layout { Layout, Obstacle, Work }
 import ./plot { Plot }
 import ./rota { Request, Rota }
+import ./saved { Saved, SavedLayout }
 
 pub type Refusal = blocked(Obstacle) | too_poor(price: Int) | last_plot | too_little_water
 
@@ -102,7 +104,7 @@ pub fn Oasis.tomorrow(self) -> Oasis {
 
   today = @forecast()
   var next = Oasis {
-    ..self,
+    ..copy self,
     rota: @rota.tomorrow(),
     day: @day + 1,
     baskets: @baskets + today.harvest(),
@@ -147,4 +149,26 @@ fn requests(layout: Layout) -> List<Request>? {
   }
 
   found
+}
+
+pub Oasis is Json
+
+pub Oasis is StandIn {
+  fn stand_in(self) -> Saved {
+    Saved {
+      layout: SavedLayout(@layout),
+      line: @line(),
+      owed: @owed(),
+      day: @day,
+      baskets: @baskets,
+      goals_met: @goals_met,
+    }
+  }
+
+  fn from_stand_in(take saved: Saved) -> Oasis? {
+    if saved.baskets < 0 { return none }
+    layout = try saved.layout.restore()
+    rota = try arrange(layout, saved.line, saved.owed)
+    Oasis { layout, rota, day: saved.day, baskets: saved.baskets, goals_met: saved.goals_met }
+  }
 }

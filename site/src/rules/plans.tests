@@ -77,3 +77,10 @@ pub fn saving_up(take oasis: Oasis, work: Work, cell: Cell) -> Oasis {
   while oasis.baskets < oasis.price(work) { oasis = oasis.tomorrow() }
   oasis.after(work, cell)
 }
+
+// The great oasis under the cliff, with so many melons that water is short.
+pub fn thirsty_oasis() -> Oasis {
+  var oasis = great_oasis(:cliff)
+  for column in 4..=8 { oasis = saving_up(oasis, :sow(:melons), Cell(column, 5)) }
+  oasis.tomorrow()
+}

@@ -66,7 +66,7 @@ pub fn Rota.tomorrow(self) -> Rota {
   claim every request in @served { result.served.has(request) or result.waiting.has(request) }
 
   (served, waiting) = allot(@network, @waiting, @served)
-  Rota { network: @network, owed: @waiting, served, waiting }
+  Rota { network: copy @network, owed: copy @waiting, served, waiting }
 }
 
 // Sets aside the shares that are owed, and then takes the others in line, if each still fits.

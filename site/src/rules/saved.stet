@@ -1,0 +1,52 @@
+// The form in which a game is kept in the browser. Routes, thirsts and turns aren't saved, and are
+// worked out again.
+import json { Json }
+import ./cell { Cell }
+import ./land { Land }
+import ./layout { House, Layout }
+import ./plot { Plot }
+
+pub data Saved {
+  layout: SavedLayout,
+  line: List<Cell>,
+  owed: List<Cell>,
+  day: Int,
+  baskets: Int,
+  goals_met: Size,
+}
+
+pub Saved is Json
+
+pub type SavedLayout { land: Land, digs: List<Dig>, plots: List<Plot>, houses: List<House> }
+pub SavedLayout is Json
+
+data Dig { cell: Cell, source: Cell }
+Dig is Json
+
+pub fn SavedLayout.new(layout: Layout) -> SavedLayout {
+  // At a fork the keeper takes the newest branch first, so this order digs the same walk again.
+  channels = layout.network.channels.reversed().sorted_by(channel => channel.route.size)
+  digs =
+    channels.map(channel => Dig { cell: channel.cell, source: layout.network.source_of(channel) })
+  SavedLayout { land: layout.land, digs, plots: layout.plots, houses: layout.houses }
+}
+
+// Returns none if the layout makes no sense, as it may not once it has been edited by hand.
+pub fn SavedLayout.restore(self) -> Layout? {
+  cells =
+    @digs.map(dig => dig.cell) + @plots.map(plot => plot.cell) + @houses.map(house => house.cell)
+  if Set.of(cells).size < cells.size { return none }
+  if not cells.all(cell => @land.ground(cell) is :sand | :silt) { return none }
+
+  families = Set.of(@houses.map(house => house.family))
+  if families.size < @houses.size or not @plots.all(plot => families.has(plot.family)) {
+    return none
+  }
+
+  var layout = Layout { ..Layout(@land), plots: @plots, houses: @houses }
+  for dig in @digs {
+    if not layout.network.dig(dig.cell, dig.source) { return none }
+  }
+
+  layout
+}

@@ -1,0 +1,75 @@
+import json
+import test_tabs { css, open_tab, wait }
+import ./helpers { about, open_game, pass_day, text, use }
+import ./rules/oasis { Oasis }
+import ./rules/plans { thirsty_oasis }
+
+with test_tabs
+
+test "a reload keeps the game" {
+  tab = open_tab("/")
+  use(tab, "channel", "C4 B4")
+  use(tab, "barley", "B5")
+  pass_day(tab)
+  before = (about(tab, "B5"), text(tab, "aside"))
+  tab.reload()
+  expect text(tab, "#day, #baskets") == "Day 2 | 43 baskets"
+  expect (about(tab, "B5"), text(tab, "aside")) == before
+}
+
+test "the plots that are shown as dry are watered the next day, even after a reload" {
+  oasis = thirsty_oasis()
+  tab = open_game(oasis)
+  plots = oasis.layout.plots.map(plot => plot.cell.name())
+  dry = plots.filter(name => about(tab, name).ends_with("Dry today, and promised water tomorrow."))
+  expect dry.size > 1 and tab.count(css(".drop-waiting")) == dry.size
+  expect text(tab, "#shortage").starts_with("Water is short. {dry.size} plots must wait")
+  expect text(tab, "#total b") == "24 h"
+
+  pass_day(tab)
+  tab.reload()
+  expect plots.filter(name => about(tab, name).contains("as promised yesterday")) == dry
+  expect tab.count(css(".drop-owed")) == dry.size
+}
+
+test "two tabs that run the same day harvest it once" {
+  set_time_limit(120s)
+  head_start = each(0s, 1s)
+  (first, second) = (open_tab("/"), open_tab("/"))
+  for tab in [first, second] {
+    tab.set_frame_rate(4)
+    tab.click("Open the spring")
+    wait(head_start)
+  }
+
+  wait(30s)
+  for tab in [first, second] { expect text(tab, "#day, #baskets") == "Day 2 | 55 baskets" }
+}
+
+test "Undo can't erase another tab's work" {
+  (first, second) = (open_tab("/"), open_tab("/"))
+  use(first, "barley", "E3")
+  use(second, "barley", "G4")
+  expect first.is_disabled("Undo") and first.count(css(".bed")) == 5
+}
+
+test "a damaged save gives a new game" {
+  tab = open_tab("/")
+  (good, bad) = each(
+    (`"column":5`, `"column":50`),
+    (`"baskets":55`, `"baskets":-1`),
+    ("bakkar", "amrani"),
+    ("cliff", "crossing"),
+  )
+  tab.store(:local, "oasis", json.encode(Oasis(:cliff).tomorrow()).replace(good, bad))
+  tab.reload()
+  expect text(tab, "#day, #baskets") == "Day 1 | 40 baskets"
+}
+
+test "the game goes on when the browser can't save it" {
+  tab = open_tab("/")
+  tab.set_storage_full(true)
+  use(tab, "barley", "E3 G4")
+  pass_day(tab)
+  expect text(tab, "#day, #baskets") == "Day 2 | 43 baskets"
+}
