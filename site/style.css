@@ -22,6 +22,11 @@
 .family-haddou { --family: #ee7a2b; }
 .dyed { fill: var(--family); }
 
+dialog { background: var(--paper); color: var(--ink); }
+dialog h2 { font-size: 1.6rem; outline: none; }
+dialog h3 { font-size: 1.15rem; }
+.wide-dialog { width: min(38rem, 100vw - 2rem); }
+
 .toasts { --toasts-inset: auto auto 9.5rem 1rem; }
 
 .scene { display: block; overflow: visible; }

@@ -24,3 +24,10 @@ header p { display: flex; gap: 0.5rem; margin: 0; font-weight: 600; }
 }
 
 #baskets { background: #f2c45a; }
+
+/* On a narrow screen the parts go in one column, and the page scrolls. */
+@media (max-width: 62rem) {
+  .game { grid-template: "stage" min(100vw, 62dvh) "tools" "goal" "side" / minmax(0, 1fr); height: auto; min-height: 100dvh; }
+  header { padding: 0.6rem 0.8rem; }
+  h1 { margin-bottom: 0.25rem; font-size: 1.4rem; }
+}

@@ -2,6 +2,7 @@
 // itself only changes when the next dawn comes.
 import widgets/toasts
 import ./game
+import ./rules/goal { Goal }
 import ./rules/rota { day_minutes }
 import ./rules/round { Turn }
 
@@ -11,6 +12,9 @@ pub type Phase = dawn | flowing | paused
 
 pub var phase = Phase.dawn
 pub var minute = 0.0
+
+// The last goal has just been met.
+pub var is_feast = false
 
 pub live whole_minute = @minute.floor().to_int_clamped(0, day_minutes - 1)
 
@@ -29,17 +33,22 @@ pub fn open_or_pause() {
 
 pub fn finish() {
   if @phase == :dawn { return }
-  if game.oasis.goal() is some(goal) and goal.is_met_by(game.forecast) {
-    toasts.show(
-      "{goal.title}! The goal is met, and you have {goal.reward} baskets more.",
-      kind: :success,
-    )
-  }
-
+  aim = game.oasis.goal()
   game.end_day()
+  if aim is some(goal) and game.oasis.goal() != goal { celebrate(goal) }
 }
 
-pub fn rewind() { (@phase, @minute) = (:dawn, 0.0) }
+fn celebrate(goal: Goal) {
+  @is_feast = game.oasis.goal() is none
+  toasts.show(
+    "{goal.title}! The goal is met, and you have {goal.reward} baskets more.",
+    kind: :success,
+  )
+}
+
+pub fn end_feast() { @is_feast = false }
+
+pub fn rewind() { (@phase, @minute, @is_feast) = (:dawn, 0.0, false) }
 
 task flow {
   run while @phase == :flowing

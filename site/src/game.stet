@@ -3,6 +3,7 @@ import storage
 import extra/undo
 import ./day
 import ./rules/cell { Cell }
+import ./rules/land { Land }
 import ./rules/layout { Work }
 import ./rules/oasis { Oasis }
 
@@ -27,6 +28,11 @@ pub fn take_back() {
 pub fn end_day() {
   start_at_dawn()
   @slot.change(it => it = it.tomorrow())
+}
+
+pub fn found(land: Land) {
+  start_at_dawn()
+  @slot.set(Oasis(land))
 }
 
 // What could be undone, and the round that was under way, belong to an oasis that's been replaced.

@@ -20,3 +20,7 @@ small { color: var(--faint-ink); font: 0.75rem var(--font-sans); }
 p { margin: 0; }
 label { display: grid; grid-template-columns: 11rem 1fr; align-items: center; font-size: 0.8rem; font-weight: 600; }
 progress { width: 100%; }
+
+@media (max-width: 62rem) {
+  .goal { grid-area: goal; place-self: stretch; width: auto; margin: 0 1rem; background: #fffaf0; }
+}

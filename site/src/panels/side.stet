@@ -5,6 +5,7 @@ import ../game
 import ../words
 import ./board { Board }
 import ./ledger { Ledger }
+import ./menu { Menu }
 
 pub view Side() {
   <aside aria-label="The day's round">
@@ -15,6 +16,7 @@ pub view Side() {
     </p>
     <Controls/>
     <Ledger/>
+    <Menu/>
   </aside>
 }
 

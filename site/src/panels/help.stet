@@ -1,0 +1,46 @@
+import widgets/dialog
+import widgets/shortcuts
+import ../hand { Tool }
+import ../keys
+import ../rules/rota { fill_minutes }
+import ../words
+
+pub view Help(on.close) {
+  <dialog.Dialog aria-label="How to play" class="wide-dialog" on.close={on.close()}>
+    <div class="stack">
+      <h2 tabindex="-1" autofocus>"How to play"</h2>
+      <p>
+        "One spring serves the whole oasis. Build at dawn, and then open the spring. Each plot that gets its turn brings in baskets, which pay for tomorrow's work."
+      </p>
+      <h3>"The keeper's rules"</h3>
+      <ol>
+        <li>
+          <b>"The round takes exactly one day."</b>
+          " Every channel starts dry, and takes {fill_minutes} minutes to fill. The rest is shared among the plots by their thirst. One that gets half as much again as it needs is lush, and gives an extra basket."
+        </li>
+        <li>
+          <b>"One branch is finished before another is opened."</b>
+          " So no channel is filled twice, and one that leads to no turn stays shut."
+        </li>
+        <li>
+          <b>"A plot that was dry yesterday has first claim today."</b>
+          " An empty drop marks a plot that must wait, and a full one marks a plot that's owed. The keeper refuses any work that would put that promise out of reach."
+        </li>
+      </ol>
+      <h3>"Reading the board"</h3>
+      <p>
+        "The sun's shadow crosses the outer band, and then the moon's crosses the inner one. Each color is a family, and the hatching is time lost to filling."
+      </p>
+      <h3>"What you can build"</h3>
+      <ul>
+        for tool in Tool.all {
+          if tool.work is not none { <li>{words.advice(tool.work)}</li> }
+        }
+      </ul>
+      <h3>"Keys"</h3>
+      <p>"Tab to the map, move with the arrow keys, and press Enter to build."</p>
+      <shortcuts.Sheet commands={keys.commands}/>
+      <button class="primary" on.click={on.close()}>"Back to the oasis"</button>
+    </div>
+  </dialog.Dialog>
+}

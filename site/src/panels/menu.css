@@ -1,0 +1,1 @@
+.menu { display: flex; justify-content: space-between; margin-top: auto; }
