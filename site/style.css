@@ -23,14 +23,19 @@
 .dyed { fill: var(--family); }
 
 dialog { background: var(--paper); color: var(--ink); }
-dialog h2 { font-size: 1.6rem; outline: none; }
-dialog h3 { font-size: 1.15rem; }
+dialog h2 { font: 600 1.7rem var(--font-heading); outline: none; }
+dialog h3 { margin-bottom: -0.6rem; font: 600 1.25rem var(--font-heading); }
+dialog li + li { margin-top: 0.3rem; }
 .wide-dialog { width: min(38rem, 100vw - 2rem); }
 
 .toasts { --toasts-inset: auto auto 9.5rem 1rem; }
+@media (max-width: 62rem) { .toasts { --toasts-inset: auto auto 4.5rem 1rem; } }
 
 .scene { display: block; overflow: visible; }
 .window { fill: #4a2c18; }
+
+.palm { transition: opacity 0.2s; }
+.in-the-way .palm { opacity: 0.2; }
 
 .sprouting { animation: sprout 0.5s cubic-bezier(0.3, 1.4, 0.6, 1); }
 @keyframes sprout { from { scale: 0.6 0; } }

@@ -11,7 +11,6 @@
 /* The heading floats in the sky, and lets clicks through to the map. */
 header { grid-area: stage; place-self: start; z-index: 1; padding: 1rem 1.25rem; pointer-events: none; }
 h1 { margin: 0 0 0.5rem; font-size: 1.9rem; transition: color 0.4s; }
-h1.moonlit { color: var(--paper); }
 header p { display: flex; gap: 0.5rem; margin: 0; font-weight: 600; }
 
 #day, #baskets {
@@ -25,9 +24,29 @@ header p { display: flex; gap: 0.5rem; margin: 0; font-weight: 600; }
 
 #baskets { background: #f2c45a; }
 
+@media (width > 62rem) {
+  h1.moonlit { color: var(--paper); }
+  .game:has(.zoomed) h1 { position: absolute; opacity: 0; }
+}
+
 /* On a narrow screen the parts go in one column, and the page scrolls. */
 @media (max-width: 62rem) {
-  .game { grid-template: "stage" min(100vw, 62dvh) "tools" "goal" "side" / minmax(0, 1fr); height: auto; min-height: 100dvh; }
-  header { padding: 0.6rem 0.8rem; }
-  h1 { margin-bottom: 0.25rem; font-size: 1.4rem; }
+  .game {
+    grid-template: "heading" "stage" min(88vw, 56dvh) "tools" "goal" "side" / minmax(0, 1fr);
+    height: auto;
+    min-height: 100dvh;
+  }
+
+  header {
+    grid-area: heading;
+    place-self: stretch;
+    display: flex;
+    flex-wrap: wrap;
+    align-items: center;
+    justify-content: space-between;
+    padding: 0.5rem 0.75rem;
+  }
+
+  h1 { margin: 0; font-size: 1.15rem; }
+  header p { gap: 0; font-size: 0.8rem; }
 }

@@ -39,13 +39,20 @@ view Page() {
 }
 
 view Stage() {
-  var zoom = Zoom()
+  // On a phone, the whole map's cells would be too small for a finger.
+  var zoom = if Window.matches_media("(max-width: 40rem)") {
+    Zoom(scale: 2.2, y: 0.4)
+  } else {
+    Zoom()
+  }
+
   var zoom_at_press = Zoom()
   var taps = gestures.Taps()
 
   // Zoomable zooms in on a double tap. Here that plants two palms, so the zoom is put back.
   <div
     class="stage"
+    class.zoomed={@zoom.scale > 1.0}
     on.pointerdown={@zoom_at_press = @zoom}
     on.pointerup={if @taps.is_double(event) { @zoom = @zoom_at_press }}
   >

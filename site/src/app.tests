@@ -1,4 +1,4 @@
-import test_tabs { css, open_tab }
+import test_tabs { css, open_blank_tab, open_tab }
 import ./helpers { about, text, use }
 
 with test_tabs
@@ -8,8 +8,8 @@ test "the first screen shows the camp, and where barley could go" {
   expect tab.count(css(".scene .house")) == 2 and tab.count(css(".scene .palm")) == 3
   expect tab.count(css(".bed")) == 3
 
-  // These are D2, E3, G4, F5, C4, E6 and D7, and the two plots that have other crops.
-  expect tab.count(css(".mark")) == 9
+  // These are D2, E3, G4, F5, C4, E6 and D7.
+  expect tab.count(css(".mark")) == 7
 }
 
 test "work is paid for and drawn, and Undo takes it back" {
@@ -41,7 +41,7 @@ test "pointing at a cell says what the work would change" {
   use(tab, "barley", "")
   tab.hover(css("#cell-G3"))
   expect text(tab, "#hint")
-    == "Barley here, for 10 baskets. Harvest: 15 → 19. Filling: 1 h 30 min → 1 h 45 min. To spare: 18 h 10 min → 16 h 58 min."
+    == "Sow barley here, for 10 baskets. Harvest: 15 → 19. Filling: 1 h 30 min → 1 h 45 min. To spare: 18 h 10 min → 16 h 58 min."
 }
 
 test "a double click plants two palms, and doesn't zoom the map" {
@@ -72,4 +72,23 @@ test "the keyboard can pick a tool, move, build and undo" {
   expect about(tab, "G4") == "G4: A channel that stays shut today, and so costs no time."
   tab.press("z")
   expect about(tab, "G4") == "G4: Sand."
+}
+
+test "the page fits a phone, where a tap builds" {
+  set_time_limit(120s)
+  tab = open_blank_tab()
+  tab.add_touch_screen()
+  tab.resize(390, 800)
+  tab.visit("/")
+  expect not tab.overflows_horizontally(css("html"))
+  expect tab.bounding_box(css("#cell-E6")).width > 44.0
+  tab.tap(css("#cell-E6"))
+  expect text(tab, "#baskets") == "30 baskets"
+}
+
+test "the page survives being used at random" {
+  set_time_limit(240s)
+  tab = open_tab("/")
+  tab.set_frame_rate(2)
+  expect tab.run_random_steps(60) succeeds
 }

@@ -2,7 +2,7 @@
 import ./rules/cell { Cell }
 import ./rules/forecast { Forecast, Garden }
 import ./rules/layout { Layout, Obstacle, Work, longest_walk, plots_per_family }
-import ./rules/oasis { Refusal }
+import ./rules/oasis { Oasis, Refusal }
 import ./rules/plot { Plot, deep_shade, shade_per_neighbor, shade_per_palm }
 import ./rules/round { Turn }
 import ./rules/rota { fill_minutes }
@@ -33,7 +33,7 @@ pub fn advice(work: Work?) -> Text {
         ""
       }
 
-      "{crop.title}: {crop.baskets} baskets a day{in_shade}, for {span(crop.thirst)} of water in full sun. Sow on a marked square."
+      "{crop.title}: {crop.baskets} baskets a day{in_shade}, for {span(crop.thirst)} of water in full sun. Sow beside a channel."
     }
     :plant_palm => "A palm cuts its plot's thirst by {shade_per_palm}%, and a plot has room for two. A plot with palms cuts each neighbor's by {shade_per_neighbor}% too."
     :raise_house => "A house brings a family, who will tend {plots_per_family} plots within {longest_walk} steps of their door."
@@ -116,6 +116,20 @@ fn garden(it: Garden) -> Text {
   promise = if it.is_owed { ", as promised yesterday" } else { "" }
   lush = if it.watering() == :lush { ", with one for being lush" } else { "" }
   "{need}, and gets {span(it.minutes())} at {clock(turn.start)}{promise}. Gives {it.baskets()} baskets{lush}."
+}
+
+pub fn offer(oasis: Oasis, work: Work, cell: Cell) -> Text {
+  deed: Text = match work {
+    :dig => "Dig a channel here"
+    :sow(crop) if oasis.layout.plot_at(cell) is some(plot) =>
+      "Sow {crop.name} in place of the {plot.crop.name}"
+    :sow(crop) => "Sow {crop.name} here"
+    :plant_palm => "Plant a palm here"
+    :raise_house => "Build a house here"
+    :clear => return "Clear this square."
+  }
+
+  "{deed}, for {oasis.price(work)} baskets."
 }
 
 // What some work would change about today.

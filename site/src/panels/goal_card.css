@@ -12,13 +12,12 @@
   box-shadow: 0 2px 10px #3b261526;
   font-size: 0.85rem;
   line-height: 1.3;
-  pointer-events: none;
 }
 
-h2 { display: flex; align-items: baseline; justify-content: space-between; margin: 0; font-size: 1.2rem; }
+h2 { display: flex; align-items: baseline; justify-content: space-between; margin: 0; font: 600 1.3rem var(--font-heading); }
 small { color: var(--faint-ink); font: 0.75rem var(--font-sans); }
 p { margin: 0; }
-label { display: grid; grid-template-columns: 11rem 1fr; align-items: center; font-size: 0.8rem; font-weight: 600; }
+label { gap: 0.15rem; font-size: 0.8rem; font-weight: 600; }
 progress { width: 100%; }
 
 @media (max-width: 62rem) {

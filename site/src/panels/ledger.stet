@@ -87,12 +87,12 @@ fn entry(turn: Turn) -> Entry {
 
 view Turns() {
   live columns = [
-    data_table.column("time", "From", sortable: false),
-    data_table.column("work", "Turn", sortable: false),
-    data_table.column("minutes", "Min", sortable: false, numeric: true),
+    data_table.column("time", "From", sortable: false, width: 64),
+    data_table.column("work", "Turn", sortable: false, width: 200),
+    data_table.column("minutes", "Min", sortable: false, width: 64, numeric: true),
   ]
   live entries = game.forecast.round.turns.map(turn => entry(turn))
   live table = data_table.table(@entries, it => it.time, @columns, is_paged: false)
 
-  <data_table.Table table={@table} label="Today's turns" cards={false} style.max-height="19rem"/>
+  <data_table.Table table={@table} label="Today's turns" cards={false} class="turns"/>
 }

@@ -13,3 +13,17 @@ aside {
 
 .controls { display: grid; grid-template-columns: 3fr 2fr; gap: 0.5rem; }
 .controls button { min-height: 2.6rem; }
+
+/* The buttons stay in reach, so that the map can be watched as the spring opens. */
+@media (max-width: 62rem) {
+  aside { padding-bottom: 4.5rem; border: 0; }
+
+  .controls {
+    position: fixed;
+    inset: auto 0 0;
+    z-index: 5;
+    padding: 0.5rem 1rem;
+    border-top: 1px solid var(--rule);
+    background: var(--paper);
+  }
+}

@@ -47,7 +47,7 @@ fn preview(cell: Cell) -> Text {
     }
   }
 
-  "{hand.tool.title} here, for {game.oasis.price(work)} baskets. {words.effects(game.forecast, next.forecast())}"
+  "{words.offer(game.oasis, work, cell)} {words.effects(game.forecast, next.forecast())}"
 }
 
 view ToolButton(tool: Tool) {

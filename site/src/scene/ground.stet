@@ -1,15 +1,28 @@
 // The plateau, its soil, and the green that spreads round the gardens.
 import ../point { Point }
-import ../rules/cell { Cell, all_cells }
+import ../rules/cell { Cell, all_cells, side }
 import ../rules/land { Land }
 import ../rules/layout { Layout }
-import ./projection { lying_at, quirk }
+import ./projection { lying_at, quirk, tilted }
 
 pub view Cliffs() {
   <path fill="#8a5432" opacity="0.25" d="M-550 356L0 688 550 356 0 300Z"/>
   <path fill="#b0703f" d="M-528 312L0 624V668L-130 596-250 518-400 436-534 352Z"/>
   <path fill="#c9884f" d="M528 312L0 624V668L150 584 270 506 410 430 534 352Z"/>
   <path class="strata" d="M-530 326L0 638 530 326M-532 340L0 653 532 340"/>
+}
+
+// The cells' letters and numbers are carved along the two cliffs.
+pub view Coordinates() {
+  for i in 0..side {
+    along = F64(100 * i + 50)
+    <text transform="translate({tilted(Point(along, 1200.0)).svg()}) skewY(30)" y="25">
+      {Cell(i, 0).name().first_bytes(1)}
+    </text>
+    <text transform="translate({tilted(Point(1200.0, along)).svg()}) skewY(-30)" y="25">
+      "{i + 1}"
+    </text>
+  }
 }
 
 pub view Soil(land: Land) {

@@ -95,7 +95,7 @@ pub view Night(layout: Layout) {
       width="4000"
       height="3100"
       fill="url(#tint)"
-      fill-opacity={0.48 * @darkness}
+      fill-opacity={0.42 * @darkness}
     />
     for house in layout.houses {
       <circle

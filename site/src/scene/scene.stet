@@ -1,12 +1,13 @@
 // The picture of the oasis, from the back layer to the front.
 import ../day
 import ../game
+import ../hand
 import ./keeper { Keeper, Sign }
 import ./light { Night, Shadows }
 import ../rules/cell { Cell, all_cells }
 import ./backdrop { Backdrop }
 import ./garden { Bed, Plants }
-import ./ground { Cliffs, Greenery, Soil }
+import ./ground { Cliffs, Coordinates, Greenery, Soil }
 import ./house { Dwelling }
 import ./projection { standing_at, tilt }
 import ./rock { Rock }
@@ -22,11 +23,12 @@ pub view Scene() {
     <g aria-hidden="true" pointer-events="none">
       <Backdrop/>
       <Cliffs/>
+      <Coordinates/>
       <g transform={tilt}>
         <Soil land={@layout.land}/>
         <Greenery layout={@layout}/>
-        if day.phase == :dawn { <Marks/> }
         for garden in game.forecast.gardens key garden.plot.cell { <Bed garden={garden}/> }
+        if day.phase == :dawn { <Marks/> }
         <Channels rota={game.oasis.rota}/>
         <Course network={@layout.network} turns={game.forecast.round.turns}/>
         if day.turn is some(turn) { <Stream network={@layout.network} turn={turn}/> }
@@ -43,7 +45,10 @@ pub view Scene() {
 }
 
 view Upright(cell: Cell) {
-  <g transform={standing_at(cell)}>
+  <g
+    transform={standing_at(cell)}
+    class.in-the-way={hand.pointed is some(pointed) and hides(cell, pointed)}
+  >
     if game.oasis.layout.land.ground(cell) == :rock {
       <Rock cell={cell}/>
     } else if game.oasis.layout.house_at(cell) is some(house) {
@@ -52,4 +57,9 @@ view Upright(cell: Cell) {
       <Plants garden={garden}/>
     }
   </g>
+}
+
+// Whether a palm on one cell could stand in front of the other.
+fn hides(front: Cell, back: Cell) -> Bool {
+  front != back and 0 <= front.column - back.column <= 2 and 0 <= front.row - back.row <= 2
 }

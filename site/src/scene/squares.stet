@@ -2,6 +2,7 @@
 import ../game
 import ../hand
 import ../rules/cell { Cell, all_cells }
+import ../rules/layout { Layout, Work }
 import ../words
 import ./projection { lying_at }
 
@@ -61,14 +62,20 @@ pub view Squares() {
   </g>
 }
 
-// Marks the cells that suit the tool in hand. A house suits nearly all of them, so it has no marks.
+// Marks the cells that suit the tool in hand.
 pub view Marks() {
-  live suitable = match hand.tool.work {
-    none | some(:raise_house) => List<Cell>()
-    some(work) => all_cells.filter(cell => game.oasis.layout.allows(work, cell))
-  }
+  live suitable = all_cells.filter(cell => is_marked(game.oasis.layout, hand.tool.work, cell))
 
   for cell in @suitable key cell {
     <rect class="mark" transform={lying_at(cell)} x="-44" y="-44" width="88" height="88" rx="10"/>
+  }
+}
+
+// A house suits nearly every cell, and a new crop nearly every plot, so marks wouldn't help there.
+fn is_marked(layout: Layout, work: Work?, cell: Cell) -> Bool {
+  match work {
+    none | some(:raise_house) => false
+    some(:sow(_)) if layout.plot_at(cell) is not none => false
+    some(other) => layout.allows(other, cell)
   }
 }
