@@ -31,7 +31,7 @@ dialog li + li { margin-top: 0.3rem; }
 .toasts { --toasts-inset: auto auto 9.5rem 1rem; }
 @media (max-width: 62rem) { .toasts { --toasts-inset: auto auto 4.5rem 1rem; } }
 
-.scene { display: block; overflow: visible; }
+.scene { display: block; margin: auto; overflow: visible; }
 .window { fill: #4a2c18; }
 
 .palm { transition: opacity 0.2s; }
