@@ -7,6 +7,7 @@ import ./land { Land }
 import ./layout { Layout, Obstacle, Work }
 import ./plot { Plot }
 import ./rota { Request, Rota }
+import ./round { Round }
 import ./saved { Saved, SavedLayout }
 
 pub type Refusal = blocked(Obstacle) | too_poor(price: Int) | last_plot | too_little_water
@@ -116,6 +117,18 @@ pub fn Oasis.tomorrow(self) -> Oasis {
   }
 
   next
+}
+
+// The harm that the rota is there to prevent, as a plot would feel it.
+pub proof fn never_dry_twice(oasis: Oasis, plot: Plot) {
+  require oasis.layout.plots.has(plot)
+  claim has_full_turn(oasis, plot) or has_full_turn(oasis.tomorrow(), plot)
+}
+
+spec fn has_full_turn(oasis: Oasis, plot: Plot) -> Bool {
+  any turn in Round(oasis.rota).turns {
+    turn.job.plot == plot.cell and turn.job.minutes >= oasis.layout.thirst(plot)
+  }
 }
 
 // Puts a layout's plots to the keeper. Those that aren't in the line yet join it at the back.

@@ -35,6 +35,13 @@ pub fn Round.new(rota: Rota) -> Round {
     any turn in result.turns { meets(turn.job, request) }
   }
 
+  // Each channel on the way to such a plot costs its filling time.
+  claim every channel in rota.network.channels {
+    if is_needed(channel, rota.served) {
+      any turn in result.turns { turn.job == filling(channel) }
+    }
+  }
+
   jobs = in_walking_order(rota.network, fillings(rota) + waterings(rota))
   turns = end_to_end(jobs)
   prove turns.map(turn => turn.job.channel) == jobs.map(job => job.channel)
@@ -83,10 +90,15 @@ fn place_on_walk(network: Network, job: Job) -> Int {
 fn fillings(rota: Rota) -> List<Job> {
   claim result.sum(job => job.minutes) == total_filling(rota.network, rota.served)
   claim every job in result { job.minutes > 0 and rota.network.channels.has(job.channel) }
+  claim every channel in rota.network.channels {
+    if is_needed(channel, rota.served) { result.has(filling(channel)) }
+  }
 
   needed = rota.network.channels.filter(channel => is_needed(channel, rota.served))
-  needed.map(channel => Job { channel, plot: none, minutes: fill_minutes })
+  needed.map(filling)
 }
+
+fn filling(channel: Channel) -> Job { Job { channel, plot: none, minutes: fill_minutes } }
 
 // Spare time is shared in proportion to thirst. Each plot passes on its fraction of a minute to the
 // next, so that none is lost in rounding.
