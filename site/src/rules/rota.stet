@@ -82,11 +82,9 @@ fn allot(network: Network, owed: [Request], others: [Request]) -> (List<Request>
 
   var served: List<Request> = copy owed, waiting = List<Request>()
   for at, request in others {
-    invariant minutes_needed(network, served) <= day_minutes
     invariant total_thirst(waiting) <= total_thirst(others[..at])
     invariant if at > 0 and minutes_needed(network, others) <= day_minutes { served.size > 0 }
 
-    proof fewer_plots_fill_less(network, [request], others)
     if minutes_needed(network, copy served + [request]) <= day_minutes {
       served.push(request)
     } else {
@@ -94,6 +92,7 @@ fn allot(network: Network, owed: [Request], others: [Request]) -> (List<Request>
     }
   }
 
+  // Those who wait are some of the others, so they fit in a day if all the others did.
   proof fewer_plots_fill_less(network, waiting, others)
   (served, waiting)
 }

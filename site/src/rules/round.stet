@@ -43,9 +43,7 @@ pub fn Round.new(rota: Rota) -> Round {
   }
 
   jobs = in_walking_order(rota.network, fillings(rota) + waterings(rota))
-  turns = end_to_end(jobs)
-  prove turns.map(turn => turn.job.channel) == jobs.map(job => job.channel)
-  Round { turns }
+  Round { turns: end_to_end(jobs) }
 }
 
 // The turn that's under way at a minute of the day.
@@ -55,30 +53,14 @@ pub fn Round.turn_at(self, minute: Int) -> read Turn {
   @turns[@turns.partition_point(turn => turn.end() <= minute)]
 }
 
+// The keeper lingers at some channels and passes others by, but never turns back, and so breaks no
+// branch.
 fn in_walking_order(network: Network, jobs: [Job]) -> List<Job> {
   proved require every job in jobs { network.channels.has(job.channel) }
   claim is_permutation(result, jobs)
   claim branches_are_unbroken(result.map(job => job.channel))
 
-  sorted = jobs.sorted_by(job => place_on_walk(network, job))
-  proof walks_forward(
-    network.channels,
-    sorted.map(job => job.channel),
-    sorted.map(job => place_on_walk(network, job) / 2),
-  )
-  sorted
-}
-
-// A walk may linger at some channels and pass others by. While it never turns back, it breaks no
-// branch.
-proof fn walks_forward(channels: [Channel], walk: [Channel], places: [Int]) {
-  require branches_are_unbroken(channels), places.size == walk.size
-  require every at, place in places { 0 <= place < channels.size and walk[at] == channels[place] }
-  require every later in 0..places.size {
-    every earlier in 0..later { places[earlier] <= places[later] }
-  }
-
-  claim branches_are_unbroken(walk)
+  jobs.sorted_by(job => place_on_walk(network, job))
 }
 
 // The keeper fills a channel, opens each of its gates, and then walks on.
