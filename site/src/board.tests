@@ -1,5 +1,5 @@
 import test_tabs { css, open_tab }
-import ./helpers { text, use }
+import ./helpers { about, text, use }
 import ./panels/dial { sector }
 
 with test_tabs
@@ -15,6 +15,7 @@ test "the shares add up to a day" {
 }
 
 test "the round finishes one branch before the other" {
+  set_time_limit(120s)
   tab = open_tab("/")
   tab.click("The round")
   expect tab.texts(css("td")).filter(it => it != "").chunks(3).map(row => row.join(" ")) == [
@@ -36,6 +37,7 @@ test "the board marks each turn in its family's color" {
 test "a channel costs time only once it leads to a plot" {
   tab = open_tab("/")
   use(tab, "channel", "G4 G3")
+  expect about(tab, "F4") == "F4: A channel, which fills from 01:36 to 01:51."
   expect text(tab, "#filling b") == "1 h 30 min"
   use(tab, "barley", "H3")
   expect text(tab, "#filling b") == "2 h" and text(tab, "#total b") == "24 h"

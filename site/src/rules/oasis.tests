@@ -1,3 +1,4 @@
+import ./goal { Measure }
 import ./helpers { at, names }
 import ./plans { great_oasis }
 
@@ -72,4 +73,12 @@ test "a goal is rewarded at the next dawn, and just once" {
 test "every goal can be met on every land" {
   oasis = great_oasis(Land.all[each(0..Land.all.size)])
   expect oasis.tomorrow().tomorrow().goal() is none
+}
+
+test "a dry plot counts against its family, and toward no goal" {
+  // G7 is silt, and has to wait along with both of the fourth family's plots.
+  today = overgrown().with_each(:dig, "G5 G6").with_each(:sow(:melons), "G7").forecast()
+  expect today.shares.map(share => share.dry_plots) == [0, 0, 1, 2]
+  expect [Measure.plots, :families, :silt].map(measure => measure.of(today)) == [9, 3, 0]
+  expect Measure.harvest.of(today) == 3 + 2 + 7 * 7
 }
