@@ -25,7 +25,7 @@ pub view Toolbar() {
         class="plain tool"
         disabled={not hand.can_take_back}
         data-tip="Take back today's latest work"
-        data-tip-keys="Z"
+        data-tip-keys="Key Z"
         on.click={hand.take_back()}
       >
         <span class="picture"><Icon name={icons.undo_2}/></span>
@@ -58,7 +58,7 @@ view ToolButton(tool: Tool) {
     class="plain tool"
     aria-pressed={hand.tool == tool}
     data-tip={words.advice(tool.work)}
-    data-tip-keys="{Int(tool) + 1}"
+    data-tip-keys="Key {Int(tool) + 1}"
     on.click={hand.pick_up(tool)}
   >
     <span class="picture"><Picture tool={tool}/></span>
