@@ -58,6 +58,9 @@ test "a damaged save gives a new game" {
   (good, bad) = each(
     (`"column":5`, `"column":50`),
     (`"baskets":55`, `"baskets":-1`),
+    (`"baskets":55`, `"baskets":9223372036854775807`),
+    (`"day":2`, `"day":-7`),
+    (`"source":{"column":2`, `"source":{"column":-9223372036854775807`),
     ("bakkar", "amrani"),
     ("cliff", "crossing"),
   )

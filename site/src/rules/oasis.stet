@@ -12,6 +12,10 @@ import ./saved { Saved, SavedLayout }
 
 pub type Refusal = blocked(Obstacle) | too_poor(price: Int) | last_plot | too_little_water
 
+// Days and baskets are counted this far, which is more than any game reaches. A save with more is
+// damaged, and the counts stop here so that every game which opens can be saved again.
+pub const highest_count = 999_999_999_999
+
 pub type Oasis {
   pub readonly layout: Layout,
   pub readonly rota: Rota,
@@ -19,7 +23,9 @@ pub type Oasis {
   pub readonly baskets: Int,
   pub readonly goals_met: Size = 0,
 }
-  claim @baskets >= 0
+  claim 1 <= @day <= highest_count
+  claim 0 <= @baskets <= highest_count
+  claim @goals_met <= goals.size
   claim @rota.network == @layout.network
   // The keeper has every plot on the rota, at its true thirst.
   claim every plot in @layout.plots {
@@ -96,7 +102,7 @@ pub fn Oasis.after(self, work: Work, cell: Cell) -> Oasis {
 }
 
 pub fn Oasis.tomorrow(self) -> Oasis {
-  claim result.layout == @layout and result.day == @day + 1
+  claim result.layout == @layout and result.day == min(@day + 1, highest_count)
 
   // A plot that isn't served today is owed tomorrow, and a rota serves all that it owes.
   claim every plot in @layout.plots {
@@ -107,13 +113,13 @@ pub fn Oasis.tomorrow(self) -> Oasis {
   var next = Oasis {
     ..copy self,
     rota: @rota.tomorrow(),
-    day: @day + 1,
-    baskets: @baskets + today.harvest(),
+    day: min(@day + 1, highest_count),
+    baskets: min(@baskets + today.harvest(), highest_count),
   }
 
   if @goal() is some(goal) and goal.is_met_by(today) {
     next.goals_met += 1
-    next.baskets += goal.reward
+    next.baskets = min(next.baskets + goal.reward, highest_count)
   }
 
   next
@@ -179,9 +185,12 @@ pub Oasis is StandIn {
   }
 
   fn from_stand_in(take saved: Saved) -> Oasis? {
-    if saved.baskets < 0 { return none }
+    (day, baskets) = (saved.day, saved.baskets)
+    if not (1 <= day <= highest_count and 0 <= baskets <= highest_count) { return none }
+    if saved.goals_met > goals.size { return none }
     layout = try saved.layout.restore()
+    if not saved.lines_up(layout.plots) { return none }
     rota = try arrange(layout, saved.line, saved.owed)
-    Oasis { layout, rota, day: saved.day, baskets: saved.baskets, goals_met: saved.goals_met }
+    Oasis { layout, rota, day, baskets, goals_met: saved.goals_met }
   }
 }

@@ -17,6 +17,13 @@ pub data Saved {
 
 pub Saved is Json
 
+// Whether the line has just these plots, and everyone who's owed is in it.
+pub fn Saved.lines_up(self, plots: [Plot]) -> Bool {
+  @line.size == plots.size
+    and plots.all(plot => @line.has(plot.cell))
+    and @owed.all(cell => @line.has(cell))
+}
+
 pub type SavedLayout { land: Land, digs: List<Dig>, plots: List<Plot>, houses: List<House> }
 pub SavedLayout is Json
 
@@ -45,7 +52,7 @@ pub fn SavedLayout.restore(self) -> Layout? {
 
   var layout = Layout { ..Layout(@land), plots: @plots, houses: @houses }
   for dig in @digs {
-    if not layout.network.dig(dig.cell, dig.source) { return none }
+    if not dig.source.is_on_map() or not layout.network.dig(dig.cell, dig.source) { return none }
   }
 
   layout

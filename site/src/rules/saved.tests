@@ -1,0 +1,62 @@
+import json
+import ./helpers { names }
+import ./oasis { Oasis, highest_count }
+
+const save: Text = json.encode(Oasis(:cliff).tomorrow())
+const first_version_save: Str = embed "first_version_save.json"
+
+fn opened_with(good: Str, bad: Str) -> Oasis? {
+  require save.contains(good)
+
+  json.try_decode<Oasis>(save.replace(good, bad))
+}
+
+test "a game that the first version saved in a shortage opens as it did then" {
+  oasis = json.try_decode<Oasis>(first_version_save) else panic("refused")
+  expect (oasis.day, oasis.baskets, oasis.goals_met) == (40, 284, 5)
+  expect names(oasis.owed()) == "B10 C11 D11 F11 G11 H11 I11"
+  expect names(oasis.tomorrow().owed()) == "J8 H9 I9 J9 E11"
+  expect oasis.forecast().harvest() == 126
+}
+
+test "a count that no game could have is refused" {
+  for day in [Int.min_value(), -7, 0, highest_count + 1, Int.max_value()] {
+    expect opened_with(`"day":2`, `"day":` + "{day}") is none
+  }
+
+  for baskets in [-1, highest_count + 1, Int.max_value()] {
+    expect opened_with(`"baskets":55`, `"baskets":` + "{baskets}") is none
+  }
+
+  expect opened_with(`"goals_met":0`, `"goals_met":7`) is none
+}
+
+test "the first day, the last basket and the last goal can all be saved" {
+  expect opened_with(`"day":2`, `"day":1`)?.day == 1
+  expect opened_with(`"baskets":55`, `"baskets":0`)?.baskets == 0
+  expect opened_with(`"goals_met":0`, `"goals_met":6`)?.goals_met == 6
+}
+
+test "a game at the highest counts goes on, and can still be saved" {
+  oasis = opened_with(`"day":2,"baskets":55`, `"day":999999999999,"baskets":999999999999`)
+  next = (oasis else panic("refused")).tomorrow()
+  expect next.day == highest_count and next.baskets == highest_count
+  expect json.try_decode<Oasis>(json.encode(next)) == next
+}
+
+test "a line that doesn't match the plots is refused" {
+  expect opened_with(`"line":[{"column":5`, `"line":[{"column":6`) is none
+  expect opened_with(`"line":[`, `"line":[{"column":5,"row":2},`) is none
+  expect opened_with(`"owed":[]`, `"owed":[{"column":6,"row":2}]`) is none
+}
+
+test "whichever number is damaged, the save is either refused or can be played and saved again" {
+  bad = each(Int.min_value(), -7, 0, 1, 4, 12, highest_count, Int.max_value())
+  for at in 1..save.size {
+    if save[at - 1] != ':' or not save[at].is_digit() { continue }
+    end = save.bytes.skip(at, ascii_set("0123456789"))
+    oasis = json.try_decode<Oasis>("{save[..at]}{bad}{save[end..]}") else continue
+    next = oasis.tomorrow()
+    expect json.try_decode<Oasis>(json.encode(next)) == next
+  }
+}
