@@ -18,7 +18,17 @@ pub fn Cell.steps_to(self, other: Cell) -> Int {
   (@column - other.column).abs() + (@row - other.row).abs()
 }
 
-pub fn Cell.is_beside(self, other: Cell) -> Bool { @steps_to(other) == 1 }
+pub fn Cell.is_beside(self, other: Cell) -> Bool {
+  claim result == @touches(other)
+
+  @steps_to(other) == 1
+}
+
+// What the claims mean by "beside": the two cells share an edge.
+pub spec fn Cell.touches(self, other: Cell) -> Bool {
+  (@row == other.row and (@column == other.column + 1 or @column == other.column - 1))
+    or (@column == other.column and (@row == other.row + 1 or @row == other.row - 1))
+}
 
 pub fn Cell.shifted(self, columns: Int, rows: Int) -> Cell { Cell(@column + columns, @row + rows) }
 

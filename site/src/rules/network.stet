@@ -9,6 +9,31 @@ pub data Channel { cell: Cell, route: List<Cell> }
 pub type Network { pub readonly spring: Cell, pub readonly channels: List<Channel> }
   claim branches_are_unbroken(@channels)
   claim runs_downstream(@channels)
+  // Each channel has a cell of its own.
+  claim @channels.all_distinct(channel => channel.cell)
+  claim every channel in @channels { channel.cell != @spring }
+  // The routes are real, and so are the branches that they define.
+  claim every channel in @channels { is_way(channel.route, @spring, channel.cell) }
+  claim routes_make_a_tree(@channels)
+
+// The route starts beside `from`, and goes a step at a time until it ends on `to`.
+pub spec fn is_way(route: [Cell], from: Cell, to: Cell) -> Bool {
+  route.size > 0
+    and route[0].touches(from)
+    and route[route.size - 1] == to
+    and every step in 1..route.size { route[step].touches(route[step - 1]) }
+}
+
+// Water that passes through a channel came by that channel's own route, so branches never rejoin.
+spec fn routes_make_a_tree(channels: [Channel]) -> Bool {
+  every channel in channels {
+    every feeder in channels {
+      every step, cell in channel.route {
+        if cell == feeder.cell { feeder.route == channel.route[..step + 1] }
+      }
+    }
+  }
+}
 
 // Whatever comes between two channels of a branch is in that branch too.
 pub spec fn branches_are_unbroken(channels: [Channel]) -> Bool {
@@ -40,6 +65,14 @@ pub fn Network.new(spring: Cell) -> Network { Network { spring, channels: [] } }
 
 pub fn Network.has(self, cell: Cell) -> Bool { @channels.any(channel => channel.cell == cell) }
 
+pub spec fn Network.has_water(self, cell: Cell) -> Bool {
+  cell == @spring or any channel in @channels { channel.cell == cell }
+}
+
+pub spec fn Network.reaches(self, cell: Cell) -> Bool {
+  any channel in @channels { channel.cell.touches(cell) }
+}
+
 // The cell that a channel's water comes from.
 pub fn Network.source_of(self, channel: Channel) -> Cell {
   if channel.route.size < 2 { @spring } else { channel.route[channel.route.size - 2] }
@@ -47,19 +80,34 @@ pub fn Network.source_of(self, channel: Channel) -> Cell {
 
 // Of the channels beside a cell, the one that's fewest steps downstream of the spring.
 pub fn Network.channel_beside(self, cell: Cell) -> Channel? {
-  claim if result is some(found) { @channels.has(found) }
+  claim if result is some(found) { @channels.has(found) and found.cell.touches(cell) }
+  claim every channel in @channels {
+    if channel.cell.touches(cell) {
+      result is some(found) and found.route.size <= channel.route.size
+    }
+  }
 
   @channels.filter(channel => channel.cell.is_beside(cell)).min_by(channel => channel.route.size)
 }
 
 // Where a new channel would take its water from.
 pub fn Network.source_for(self, cell: Cell) -> Cell? {
+  claim if result is some(source) { @has_water(source) and cell.touches(source) }
+  claim (result is not none) == (cell.touches(@spring) or @reaches(cell))
+
   if cell.is_beside(@spring) { @spring } else { @channel_beside(cell)?.cell }
 }
 
 // Returns false if the cell already has water, or if the source has none or isn't beside it.
 pub fn Network.dig(edit self, cell: Cell, source: Cell) -> Bool {
   claim if result { @has(cell) } else { identical(self, old self) }
+  claim result
+    == (not (old self).has_water(cell) and (old self).has_water(source) and cell.touches(source))
+
+  // No other channel comes, goes or changes its route.
+  claim @spring == old @spring
+  claim every channel in old @channels { @channels.has(channel) }
+  claim every channel in @channels { channel.cell == cell or (old @channels).has(channel) }
 
   if cell == @spring or @has(cell) or not cell.is_beside(source) { return false }
   if source == @spring {
@@ -73,9 +121,22 @@ pub fn Network.dig(edit self, cell: Cell, source: Cell) -> Bool {
   true
 }
 
+// There's a channel on the cell, and it feeds no other.
+pub spec fn Network.ends_at(self, cell: Cell) -> Bool {
+  @has(cell) and every channel in @channels { channel.cell == cell or not channel.route.has(cell) }
+}
+
 // Returns false unless the cell is the very end of a branch.
 pub fn Network.fill_in(edit self, cell: Cell) -> Bool {
   claim result or identical(self, old self)
+  claim result == (old self).ends_at(cell)
+
+  // Just that channel goes.
+  claim @spring == old @spring
+  claim every channel in old @channels { channel.cell == cell or @channels.has(channel) }
+  claim every channel in @channels {
+    (old @channels).has(channel) and not (result and channel.cell == cell)
+  }
 
   at = @channels.find_where(channel => channel.cell == cell) else return false
   var rest = copy @channels
