@@ -15,7 +15,13 @@ pub fn Cell.is_on_map(self) -> Bool { 0 <= @column < side and 0 <= @row < side }
 
 // Steps go along rows and columns, and never across a corner.
 pub fn Cell.steps_to(self, other: Cell) -> Int {
+  claim result == @distance(other)
+
   (@column - other.column).abs() + (@row - other.row).abs()
+}
+
+pub spec fn Cell.distance(self, other: Cell) -> Int {
+  max(@column - other.column, other.column - @column) + max(@row - other.row, other.row - @row)
 }
 
 pub fn Cell.is_beside(self, other: Cell) -> Bool {

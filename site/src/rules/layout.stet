@@ -13,7 +13,35 @@ pub const longest_walk = 3
 pub data House { cell: Cell, key family: Family }
 pub House is Json
 
-pub data Layout { land: Land, network: Network, plots: List<Plot> = [], houses: List<House> = [] }
+pub type Layout {
+  pub readonly land: Land,
+  pub readonly network: Network,
+  pub readonly plots: List<Plot> = [],
+  pub readonly houses: List<House> = [],
+}
+  // Nothing stands on rock, and no two things share a cell.
+  claim every channel in @network.channels { @land.ground(channel.cell) != :rock }
+  claim every plot in @plots { is_dry_land(@land, @network, plot.cell) }
+  claim every house in @houses { is_dry_land(@land, @network, house.cell) }
+  claim @plots.all_distinct(plot => plot.cell) and @houses.all_distinct(house => house.cell)
+  claim every plot in @plots {
+    every house in @houses { house.cell != plot.cell }
+  }
+  // Each plot has a channel beside it, and a family that lives near and isn't overworked.
+  claim every plot in @plots { @network.reaches(plot.cell) }
+  claim @houses.all_distinct(house => house.family)
+  claim every plot in @plots {
+    any house in @houses { house.family == plot.family and house.is_near(plot.cell) }
+  }
+  claim every family: Family {
+    @plots.count(plot => plot.family == family) <= plots_per_family
+  }
+
+spec fn is_dry_land(land: Land, network: Network, cell: Cell) -> Bool {
+  land.ground(cell) != :rock and not network.has_water(cell)
+}
+
+spec fn House.is_near(self, cell: Cell) -> Bool { @cell.distance(cell) <= longest_walk }
 
 pub type Work = dig | sow(Crop) | plant_palm | raise_house | clear
 
@@ -50,8 +78,68 @@ pub fn Layout.shade(self, plot: Plot) -> Shade {
 
 pub fn Layout.thirst(self, plot: Plot) -> Thirst { plot.crop.thirst_under(@shade(plot)) }
 
+// Where each kind of work can be done.
+pub spec fn Layout.suits(self, work: Work, cell: Cell) -> Bool {
+  @land.ground(cell) != :rock and match work {
+    :dig => @is_vacant(cell) and (cell.touches(@network.spring) or @network.reaches(cell))
+    :sow(crop) => (any plot in @plots { plot.cell == cell and plot.crop != crop })
+      or (@is_vacant(cell)
+        and @network.reaches(cell)
+        and any house in @houses { @can_tend(house, cell) })
+    :plant_palm => any plot in @plots { plot.cell == cell and plot.palms < most_palms }
+    :raise_house => @is_vacant(cell) and any family in Family.all {
+      every house in @houses { house.family != family }
+    }
+    :clear => (any plot in @plots { plot.cell == cell })
+      or (any house in @houses { house.cell == cell and @plots_of(house.family) == 0 })
+      or @is_spare_channel(cell)
+  }
+}
+
+spec fn Layout.is_vacant(self, cell: Cell) -> Bool {
+  not @network.has_water(cell)
+    and (every plot in @plots { plot.cell != cell })
+    and every house in @houses { house.cell != cell }
+}
+
+spec fn Layout.can_tend(self, house: House, cell: Cell) -> Bool {
+  house.is_near(cell) and @plots_of(house.family) < plots_per_family
+}
+
+spec fn Layout.is_spare_channel(self, cell: Cell) -> Bool {
+  @network.ends_at(cell) and every plot in @plots {
+    any channel in @network.channels { channel.cell != cell and channel.cell.touches(plot.cell) }
+  }
+}
+
+spec fn is_done(work: Work, cell: Cell, before: Layout, now: Layout) -> Bool {
+  match work {
+    :dig => now.network.has(cell)
+    :sow(crop) => any plot in now.plots { plot.cell == cell and plot.crop == crop }
+    :plant_palm => any was in before.plots {
+      any plot in now.plots {
+        was.cell == cell
+          and plot.cell == cell
+          and plot.crop == was.crop
+          and plot.palms == was.palms + 1
+      }
+    }
+    :raise_house => any house in now.houses { house.cell == cell }
+    :clear => now.is_vacant(cell)
+  }
+}
+
 // Fails with an Obstacle if the work can't be done there.
 pub fn Layout.after(self, work: Work, cell: Cell) -> Layout {
+  claim succeeds == @suits(work, cell)
+  claim if succeeds { is_done(work, cell, self, result) }
+
+  // Work on one cell leaves the plots on the others as they were.
+  claim if succeeds {
+    (every plot in @plots { plot.cell == cell or result.plots.has(plot) })
+      and every plot in result.plots { plot.cell == cell or @plots.has(plot) }
+  }
+
   if @land.ground(cell) == :rock { fail Obstacle.rock }
   var next = copy self
   match work {
@@ -70,7 +158,31 @@ pub fn Layout.allows(self, work: Work, cell: Cell) -> Bool {
   true
 }
 
+// These three put back what a saved game had, by the rules that it was built under. Each fails with
+// an Obstacle if it couldn't have been there.
+pub fn Layout.put_channel(edit self, cell: Cell, source: Cell) {
+  @check_vacant(cell)
+  if not source.is_on_map() or not @network.dig(cell, source) { fail Obstacle.no_water_beside }
+}
+
+pub fn Layout.put_house(edit self, house: House) {
+  @check_vacant(house.cell)
+  if @houses.any(other => other.family == house.family) { fail Obstacle.enough_houses }
+  @houses.push(house)
+}
+
+pub fn Layout.put_plot(edit self, plot: Plot) {
+  @check_vacant(plot.cell)
+  if @network.channel_beside(plot.cell) is none { fail Obstacle.no_channel_beside }
+  if not @willing(plot.cell).any(house => house.family == plot.family) {
+    fail Obstacle.no_family_near
+  }
+
+  @plots.push(plot)
+}
+
 fn Layout.check_vacant(self, cell: Cell) {
+  if @land.ground(cell) == :rock { fail Obstacle.rock }
   has_water = cell == @network.spring or @network.has(cell)
   if has_water or @plot_at(cell) is not none or @house_at(cell) is not none {
     fail Obstacle.occupied
@@ -92,17 +204,17 @@ fn Layout.sow(edit self, cell: Cell, crop: Crop) {
 
   @check_vacant(cell)
   if @network.channel_beside(cell) is none { fail Obstacle.no_channel_beside }
-  family = @family_for(cell) else fail Obstacle.no_family_near
-  @plots.push(Plot { cell, crop, family })
+  nearest =
+    @willing(cell).min_by(house => house.cell.steps_to(cell)) else fail Obstacle.no_family_near
+  @plots.push(Plot { cell, crop, family: nearest.family })
 }
 
-// The nearest family that can take on another plot.
-fn Layout.family_for(self, cell: Cell) -> Family? {
-  willing = @houses.filter(
+// The families that could take on a plot there.
+fn Layout.willing(self, cell: Cell) -> List<House> {
+  @houses.filter(
     house => house.cell.steps_to(cell) <= longest_walk
       and @plots_of(house.family) < plots_per_family
   )
-  willing.min_by(house => house.cell.steps_to(cell))?.family
 }
 
 fn Layout.plant_palm(edit self, cell: Cell) {
@@ -124,8 +236,10 @@ fn Layout.clear(edit self, cell: Cell) {
     if @plots_of(house.family) > 0 { fail Obstacle.tends_plots }
     @houses.retain(other => other.cell != cell)
   } else if @network.has(cell) {
-    if not @network.fill_in(cell) { fail Obstacle.feeds_channels }
-    if @plots.any(plot => @network.channel_beside(plot.cell) is none) { fail Obstacle.feeds_plots }
+    var network = copy @network
+    if not network.fill_in(cell) { fail Obstacle.feeds_channels }
+    if @plots.any(plot => network.channel_beside(plot.cell) is none) { fail Obstacle.feeds_plots }
+    @network = network
   } else {
     fail Obstacle.nothing_to_clear
   }

@@ -40,19 +40,17 @@ pub fn SavedLayout.new(layout: Layout) -> SavedLayout {
 
 // Returns none if the layout makes no sense, as it may not once it has been edited by hand.
 pub fn SavedLayout.restore(self) -> Layout? {
-  cells =
-    @digs.map(dig => dig.cell) + @plots.map(plot => plot.cell) + @houses.map(house => house.cell)
-  if Set.of(cells).size < cells.size { return none }
-  if not cells.all(cell => @land.ground(cell) is :sand | :silt) { return none }
-
-  families = Set.of(@houses.map(house => house.family))
-  if families.size < @houses.size or not @plots.all(plot => families.has(plot.family)) {
-    return none
+  var layout = Layout(@land)
+  for dig in @digs {
+    layout.put_channel(dig.cell, dig.source) catch _ { return none }
   }
 
-  var layout = Layout { ..Layout(@land), plots: @plots, houses: @houses }
-  for dig in @digs {
-    if not dig.source.is_on_map() or not layout.network.dig(dig.cell, dig.source) { return none }
+  for house in @houses {
+    layout.put_house(house) catch _ { return none }
+  }
+
+  for plot in @plots {
+    layout.put_plot(plot) catch _ { return none }
   }
 
   layout

@@ -1,6 +1,8 @@
 import json
-import ./helpers { names }
+import ./helpers { at, names }
+import ./layout { Obstacle }
 import ./oasis { Oasis, highest_count }
+import ./plot { Plot }
 
 const save: Text = json.encode(Oasis(:cliff).tomorrow())
 const first_version_save: Str = embed "first_version_save.json"
@@ -50,12 +52,28 @@ test "a line that doesn't match the plots is refused" {
   expect opened_with(`"owed":[]`, `"owed":[{"column":6,"row":2}]`) is none
 }
 
+test "a plot is refused if its family lives too far away, or has too many" {
+  expect opened_with(`"crop":"barley","family":"amrani"`, `"crop":"barley","family":"bakkar"`)
+    is none
+
+  var layout = copy Oasis(:cliff).layout
+  for name in ["C4", "E6"] {
+    layout.put_plot(Plot { cell: at(name), crop: :barley, family: :bakkar })
+  }
+
+  expect layout.put_plot(Plot {
+    cell: at("D7"),
+    crop: :barley,
+    family: :bakkar,
+  }) fails Obstacle.no_family_near
+}
+
 test "whichever number is damaged, the save is either refused or can be played and saved again" {
   bad = each(Int.min_value(), -7, 0, 1, 4, 12, highest_count, Int.max_value())
-  for at in 1..save.size {
-    if save[at - 1] != ':' or not save[at].is_digit() { continue }
-    end = save.bytes.skip(at, ascii_set("0123456789"))
-    oasis = json.try_decode<Oasis>("{save[..at]}{bad}{save[end..]}") else continue
+  for start in 1..save.size {
+    if save[start - 1] != ':' or not save[start].is_digit() { continue }
+    end = save.bytes.skip(start, ascii_set("0123456789"))
+    oasis = json.try_decode<Oasis>("{save[..start]}{bad}{save[end..]}") else continue
     next = oasis.tomorrow()
     expect json.try_decode<Oasis>(json.encode(next)) == next
   }
