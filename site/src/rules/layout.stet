@@ -71,12 +71,45 @@ pub fn Layout.plots_of(self, family: Family) -> Int { @plots.count(plot => plot.
 
 // A plot is shaded by its own palms, and a little by each plot beside it that has any.
 pub fn Layout.shade(self, plot: Plot) -> Shade {
+  claim result == 20 * plot.palms + 5 * @groves_beside(plot.cell)
+
   groves =
     plot.cell.neighbors().count(cell => @plots.any(other => other.palms > 0 and other.cell == cell))
   plot.palms * shade_per_palm + groves * shade_per_neighbor
 }
 
-pub fn Layout.thirst(self, plot: Plot) -> Thirst { plot.crop.thirst_under(@shade(plot)) }
+spec fn Layout.groves_beside(self, cell: Cell) -> Int {
+  Int(@has_grove(cell.column - 1, cell.row))
+    + Int(@has_grove(cell.column + 1, cell.row))
+    + Int(@has_grove(cell.column, cell.row - 1))
+    + Int(@has_grove(cell.column, cell.row + 1))
+}
+
+spec fn Layout.has_grove(self, column: Int, row: Int) -> Bool {
+  any plot in @plots {
+    plot.cell.column == column and plot.cell.row == row and plot.palms > 0
+  }
+}
+
+pub fn Layout.thirst(self, plot: Plot) -> Thirst {
+  claim result == plot.crop.thirst * (100 - @shade(plot)) / 100
+
+  plot.crop.thirst_under(@shade(plot))
+}
+
+// A palm is never wasted. Its plot drinks less, and so does each neighbor if it's that plot's
+// first. No other plot's thirst changes.
+pub proof fn a_palm_lowers_thirst(layout: Layout, cell: Cell, was: Plot, now: Plot) {
+  require layout.plots.has(was), now.cell == was.cell
+  claim if layout.after(:plant_palm, cell) returns planted and planted.plots.has(now) {
+    if was.cell == cell
+        or (was.cell.touches(cell) and not layout.has_grove(cell.column, cell.row)) {
+      planted.thirst(now) < layout.thirst(was)
+    } else {
+      planted.thirst(now) == layout.thirst(was)
+    }
+  }
+}
 
 // Where each kind of work can be done.
 pub spec fn Layout.suits(self, work: Work, cell: Cell) -> Bool {

@@ -20,6 +20,14 @@ test "palms shade their own plot, and those beside it a little" {
   expect layout.plots.map(plot => layout.thirst(plot)) == [36, 54, 48]
 }
 
+test "a plot across a corner gives no shade, and a cleared plot takes its shade away" {
+  layout =
+    farm().with_each(:dig, "C4 C5").with_each(:sow(:melons), "D5").with_each(:plant_palm, "D5 D5")
+  expect layout.plots.map(plot => layout.thirst(plot)) == [57, 60, 60, 96]
+  cleared = layout.with_each(:clear, "D5")
+  expect cleared.plots.map(plot => cleared.thirst(plot)) == [60, 60, 60]
+}
+
 test "a plot goes to the nearest family that has hands free" {
   layout = farm().with_each(:sow(:roses), "E2 G4")
   expect layout.plot_at(at("E2"))?.family == :bakkar

@@ -42,6 +42,9 @@ pub Plot is Json
 pub fn Crop.thirst_under(self, shade: Shade) -> Thirst { @thirst * (100 - shade) / 100 }
 
 pub proof fn shade_reduces_thirst(crop: Crop, less: Shade, more: Shade) {
+  claim if less <= more { crop.thirst_under(more) <= crop.thirst_under(less) }
+
+  // A smaller step could be lost in rounding, but palms never make one.
   claim if less + shade_per_neighbor <= more { crop.thirst_under(more) < crop.thirst_under(less) }
 }
 
