@@ -31,6 +31,15 @@ pub type Oasis {
   claim every plot in @layout.plots {
     is_listed(@layout, plot, @rota.served) or is_listed(@layout, plot, @rota.waiting)
   }
+  // And there's nothing else on it.
+  claim every request in @rota.served + @rota.waiting { is_genuine(@layout, request) }
+
+// The request is for one of the layout's plots, and through a channel beside it.
+spec fn is_genuine(layout: Layout, request: Request) -> Bool {
+  layout.network.channels.has(request.gate)
+    and request.gate.cell.touches(request.plot)
+    and any plot in layout.plots { plot.cell == request.plot }
+}
 
 spec fn is_listed(layout: Layout, plot: Plot, requests: [Request]) -> Bool {
   any request in requests {
@@ -146,23 +155,39 @@ fn arrange(layout: Layout, line: [Cell], owed: [Cell]) -> Rota? {
     }
   }
 
+  claim if result is some(rota) {
+    every request in rota.served + rota.waiting { is_genuine(layout, request) }
+  }
+
   in_line = (try requests(layout)).sorted_by(request => line.find(request.plot) else line.size)
-  Rota(
-    layout.network,
-    in_line.filter(request => owed.has(request.plot)),
-    in_line.filter(request => not owed.has(request.plot)),
-  )
+  first = in_line.filter(request => owed.has(request.plot))
+  others = in_line.filter(request => not owed.has(request.plot))
+  proof permutation_partition(in_line, it => owed.has(it.plot), it => not owed.has(it.plot))
+  prove in_line.all_distinct(request => request.plot)
+  prove is_permutation(first + others, in_line)
+  prove every plot in layout.plots {
+    if owed.has(plot.cell) {
+      is_listed(layout, plot, first)
+    } else {
+      is_listed(layout, plot, others)
+    }
+  }
+
+  Rota(layout.network, first, others)
 }
 
 // Returns none if a plot has no channel beside it.
 fn requests(layout: Layout) -> List<Request>? {
   claim if result is some(found) {
-    (every request in found { layout.network.channels.has(request.gate) })
+    (every request in found { is_genuine(layout, request) })
+      and found.all_distinct(request => request.plot)
       and every plot in layout.plots { is_listed(layout, plot, found) }
   }
 
   var found = List<Request>()
-  for plot in layout.plots {
+  for at, plot in layout.plots {
+    invariant found.size == at and every i in 0..at { found[i].plot == layout.plots[i].cell }
+
     gate = try layout.network.channel_beside(plot.cell)
     found.push(Request { plot: plot.cell, gate, thirst: layout.thirst(plot) })
   }

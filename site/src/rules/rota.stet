@@ -25,6 +25,26 @@ pub type Rota {
   claim minutes_needed(@network, @waiting) <= day_minutes
   claim every request in @served { @network.channels.has(request.gate) }
   claim every request in @waiting { @network.channels.has(request.gate) }
+  claim (@served + @waiting).all_distinct(request => request.plot)
+  // A plot only waits if the day has no room for it.
+  claim every request in @waiting { not fits(@network, @served + [request]) }
+
+// What some plots take out of a day: their thirsts, and the filling of each channel on the way.
+pub spec fn cost(network: Network, requests: [Request]) -> Int {
+  requests.sum(request => request.thirst) + 15 * channels_used(network, requests)
+}
+
+spec fn channels_used(network: Network, requests: [Request]) -> Int {
+  network.channels.count(channel => leads_to(channel, requests))
+}
+
+spec fn leads_to(channel: Channel, requests: [Request]) -> Bool {
+  any request in requests { request.gate.route.has(channel.cell) }
+}
+
+pub spec fn fits(network: Network, requests: [Request]) -> Bool {
+  cost(network, requests) <= 24 * 60
+}
 
 pub fn is_needed(channel: Channel, requests: [Request]) -> Bool {
   requests.any(request => request.gate.route.has(channel.cell))
@@ -38,6 +58,8 @@ pub fn total_filling(network: Network, requests: [Request]) -> Int {
 }
 
 pub fn minutes_needed(network: Network, requests: [Request]) -> Int {
+  claim result == cost(network, requests)
+
   total_thirst(requests) + total_filling(network, requests)
 }
 
@@ -45,9 +67,11 @@ pub fn minutes_needed(network: Network, requests: [Request]) -> Int {
 pub fn Rota.new(network: Network, owed: [Request], others: [Request]) -> Rota? {
   proved require every request in owed { network.channels.has(request.gate) }
   proved require every request in others { network.channels.has(request.gate) }
+  proved require (owed + others).all_distinct(request => request.plot)
   claim if result is some(rota) {
     rota.owed == owed
       and rota.network == network
+      and is_permutation(rota.served + rota.waiting, owed + others)
       and every request in others { rota.served.has(request) or rota.waiting.has(request) }
   }
 
@@ -64,6 +88,7 @@ pub fn Rota.tomorrow(self) -> Rota {
   // Nobody is dry for two days running, and nobody is forgotten.
   claim every request in @waiting { result.served.has(request) }
   claim every request in @served { result.served.has(request) or result.waiting.has(request) }
+  claim is_permutation(result.served + result.waiting, @served + @waiting)
 
   (served, waiting) = allot(@network, @waiting, @served)
   Rota { network: copy @network, owed: copy @waiting, served, waiting }
@@ -76,6 +101,8 @@ fn allot(network: Network, owed: [Request], others: [Request]) -> (List<Request>
   claim every request in others { result.0.has(request) or result.1.has(request) }
   claim every request in result.0 { owed.has(request) or others.has(request) }
   claim every request in result.1 { others.has(request) }
+  claim is_permutation(result.0 + result.1, owed + others)
+  claim every request in result.1 { not fits(network, result.0 + [request]) }
   claim minutes_needed(network, result.0) <= day_minutes
   claim minutes_needed(network, result.1) <= minutes_needed(network, others)
   claim if others.size > 0 and minutes_needed(network, others) <= day_minutes { result.0.size > 0 }
@@ -83,9 +110,16 @@ fn allot(network: Network, owed: [Request], others: [Request]) -> (List<Request>
   var served: List<Request> = copy owed, waiting = List<Request>()
   for at, request in others {
     invariant total_thirst(waiting) <= total_thirst(others[..at])
+    invariant is_permutation(served + waiting, owed + others[..at])
+    invariant every other in waiting { not fits(network, served + [other]) }
     invariant if at > 0 and minutes_needed(network, others) <= day_minutes { served.size > 0 }
 
     if minutes_needed(network, copy served + [request]) <= day_minutes {
+      // Whoever didn't fit before doesn't fit now.
+      prove every other in waiting { not fits(network, served + [request] + [other]) } by {
+        fewer_plots_fill_less(network, served + [other], served + [request] + [other])
+      }
+
       served.push(request)
     } else {
       waiting.push(request)
@@ -99,5 +133,5 @@ fn allot(network: Network, owed: [Request], others: [Request]) -> (List<Request>
 
 proof fn fewer_plots_fill_less(network: Network, few: [Request], many: [Request]) {
   require every request in few { many.has(request) }
-  claim total_filling(network, few) <= total_filling(network, many)
+  claim channels_used(network, few) <= channels_used(network, many)
 }
