@@ -6,7 +6,9 @@ import ./goal { Goal, goals }
 import ./land { Land }
 import ./layout { Layout, Obstacle, Work }
 import ./plot { Plot }
-import ./rota { Request, Rota }
+import ./rota {
+  Request, Rota, come_first, has_cause_to_refuse, no_cause_to_refuse, two_days_suffice,
+}
 import ./round { Round }
 import ./saved { Saved, SavedLayout }
 
@@ -95,6 +97,20 @@ pub fn Oasis.after(self, work: Work, cell: Cell) -> Oasis {
     result.baskets == @baskets - @price(work) and result.day == @day
   }
 
+  // The work that's paid for is the work that's done.
+  claim if succeeds {
+    result.layout == @layout.after(work, cell) and result.goals_met == @goals_met
+  }
+
+  // The keeper has to allow work if today's plots still fit in one day, and the rest in another.
+  claim if @layout.after(work, cell) returns next
+      and next.plots.size > 0
+      and @price(work) <= @baskets {
+    if two_days_suffice(next.network, requests(next), @owed(), @line()[..@rota.served.size]) {
+      succeeds
+    }
+  }
+
   // Nothing that's built can take the water from a plot that was dry yesterday.
   claim if succeeds {
     every plot in result.layout.plots {
@@ -159,36 +175,58 @@ fn arrange(layout: Layout, line: [Cell], owed: [Cell]) -> Rota? {
     every request in rota.served + rota.waiting { is_genuine(layout, request) }
   }
 
-  in_line = (try requests(layout)).sorted_by(request => line.find(request.plot) else line.size)
-  first = in_line.filter(request => owed.has(request.plot))
-  others = in_line.filter(request => not owed.has(request.plot))
-  proof permutation_partition(in_line, it => owed.has(it.plot), it => not owed.has(it.plot))
-  prove in_line.all_distinct(request => request.plot)
-  prove is_permutation(first + others, in_line)
+  claim every cut in 0..=line.size {
+    if two_days_suffice(layout.network, requests(layout), owed, line[..cut]) { result is not none }
+  }
+
+  asked = requests(layout)
+  (first, others) = line_up(asked, line, owed)
   prove every plot in layout.plots {
-    if owed.has(plot.cell) {
-      is_listed(layout, plot, first)
-    } else {
-      is_listed(layout, plot, others)
+    is_listed(layout, plot, if owed.has(plot.cell) { first } else { others })
+  }
+
+  prove every cut in 0..=line.size {
+    if two_days_suffice(layout.network, asked, owed, line[..cut]) {
+      not has_cause_to_refuse(layout.network, first, others)
     }
+  } by {
+    no_cause_to_refuse(layout.network, asked, owed, line[..cut], first, others)
   }
 
   Rota(layout.network, first, others)
 }
 
-// Returns none if a plot has no channel beside it.
-fn requests(layout: Layout) -> List<Request>? {
-  claim if result is some(found) {
-    (every request in found { is_genuine(layout, request) })
-      and found.all_distinct(request => request.plot)
-      and every plot in layout.plots { is_listed(layout, plot, found) }
+// Returns those that are owed and then the others, each in the order of the line.
+fn line_up(asked: [Request], line: [Cell], owed: [Cell]) -> (List<Request>, List<Request>) {
+  claim is_permutation(result.0 + result.1, asked)
+  claim every request in result.0 { owed.has(request.plot) }
+  claim every request in asked {
+    if owed.has(request.plot) { result.0.has(request) } else { result.1.has(request) }
   }
+
+  claim every cut in 0..=line.size { come_first(line[..cut], result.1) }
+
+  in_line = asked.sorted_by(request => place_in(line, request.plot))
+  proof permutation_partition(in_line, it => owed.has(it.plot), it => not owed.has(it.plot))
+  (in_line.filter(it => owed.has(it.plot)), in_line.filter(it => not owed.has(it.plot)))
+}
+
+fn place_in(line: [Cell], plot: Cell) -> Int {
+  claim every cut in 0..=line.size { (result < cut) == line[..cut].has(plot) }
+
+  line.find(plot) else line.size
+}
+
+fn requests(layout: Layout) -> List<Request> {
+  claim every request in result { is_genuine(layout, request) }
+  claim every plot in layout.plots { is_listed(layout, plot, result) }
+  claim result.all_distinct(request => request.plot)
 
   var found = List<Request>()
   for at, plot in layout.plots {
     invariant found.size == at and every i in 0..at { found[i].plot == layout.plots[i].cell }
 
-    gate = try layout.network.channel_beside(plot.cell)
+    gate = layout.network.channel_beside(plot.cell) else panic("a plot has no channel beside it")
     found.push(Request { plot: plot.cell, gate, thirst: layout.thirst(plot) })
   }
 

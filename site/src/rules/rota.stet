@@ -2,6 +2,8 @@
 import ./cell { Cell }
 import ./network { Channel, Network }
 
+part proofs/rota
+
 pub const day_minutes = 1440
 
 // The time that's lost while one dry channel fills.
@@ -75,10 +77,47 @@ pub fn Rota.new(network: Network, owed: [Request], others: [Request]) -> Rota? {
       and every request in others { rota.served.has(request) or rota.waiting.has(request) }
   }
 
+  claim if result is none { has_cause_to_refuse(network, owed, others) }
+
   if minutes_needed(network, owed) > day_minutes { return none }
   (served, waiting) = allot(network, owed, others)
+  prove every at in 0..others.size {
+    if is_first_to_wait(network, owed, others, waiting, at) {
+      cost(network, waiting) <= cost(network, others[at..])
+    }
+  } by {
+    fewer_plots_cost_less(network, waiting, others[at..])
+  }
+
   if served.is_empty() or minutes_needed(network, waiting) > day_minutes { return none }
   Rota { network, owed, served, waiting }
+}
+
+pub spec fn has_cause_to_refuse(network: Network, owed: [Request], others: [Request]) -> Bool {
+  (owed + others).size == 0
+    or not fits(network, owed)
+    or any at in 0..others.size { is_stranded(network, owed, others, at) }
+}
+
+// This plot fits neither today with all who are ahead of it, nor tomorrow with all who are behind.
+spec fn is_stranded(network: Network, owed: [Request], others: [Request], at: Int) -> Bool {
+  require 0 <= at < others.size
+
+  not fits(network, owed + others[..at + 1]) and not fits(network, others[at..])
+}
+
+// There's a plain way to keep the promise: one day would do for `today`, which has all who are
+// owed, and another for the rest.
+pub spec fn two_days_suffice(
+  network: Network,
+  asked: [Request],
+  owed: [Cell],
+  today: [Cell],
+) -> Bool {
+  asked.size > 0
+    and (every plot in owed { today.has(plot) })
+    and fits(network, asked.filter(request => today.has(request.plot)))
+    and fits(network, asked.filter(request => not today.has(request.plot)))
 }
 
 // Those who wait today move to the head of the line, so the dry days go round everyone in turn.
@@ -103,12 +142,23 @@ fn allot(network: Network, owed: [Request], others: [Request]) -> (List<Request>
   claim every request in result.1 { others.has(request) }
   claim is_permutation(result.0 + result.1, owed + others)
   claim every request in result.1 { not fits(network, result.0 + [request]) }
+  claim if result.1.size > 0 {
+    any at in 0..others.size { is_first_to_wait(network, owed, others, result.1, at) }
+  }
+
   claim minutes_needed(network, result.0) <= day_minutes
   claim minutes_needed(network, result.1) <= minutes_needed(network, others)
   claim if others.size > 0 and minutes_needed(network, others) <= day_minutes { result.0.size > 0 }
 
   var served: List<Request> = copy owed, waiting = List<Request>()
+  spec var first_to_wait = 0
   for at, request in others {
+    invariant if waiting.size == 0 {
+      served == owed + others[..at] and first_to_wait == at
+    } else {
+      0 <= first_to_wait < at and is_first_to_wait(network, owed, others, waiting, first_to_wait)
+    }
+
     invariant total_thirst(waiting) <= total_thirst(others[..at])
     invariant is_permutation(served + waiting, owed + others[..at])
     invariant every other in waiting { not fits(network, served + [other]) }
@@ -124,14 +174,11 @@ fn allot(network: Network, owed: [Request], others: [Request]) -> (List<Request>
     } else {
       waiting.push(request)
     }
+
+    spec first_to_wait += Int(waiting.size == 0)
   }
 
   // Those who wait are some of the others, so they fit in a day if all the others did.
   proof fewer_plots_fill_less(network, waiting, others)
   (served, waiting)
-}
-
-proof fn fewer_plots_fill_less(network: Network, few: [Request], many: [Request]) {
-  require every request in few { many.has(request) }
-  claim channels_used(network, few) <= channels_used(network, many)
 }

@@ -1,0 +1,75 @@
+// The lemmas behind the rota's claims.
+part of rota
+
+pub spec fn come_first(plots: [Cell], line: [Request]) -> Bool {
+  every behind in 0..line.size {
+    every ahead in 0..behind {
+      if plots.has(line[behind].plot) { plots.has(line[ahead].plot) }
+    }
+  }
+}
+
+pub proof fn no_cause_to_refuse(
+  network: Network,
+  asked: [Request],
+  owed: [Cell],
+  today: [Cell],
+  first: [Request],
+  others: [Request],
+) {
+  require two_days_suffice(network, asked, owed, today), come_first(today, others)
+  require asked.all_distinct(request => request.plot), is_permutation(first + others, asked)
+  require every request in first { owed.has(request.plot) }
+  claim not has_cause_to_refuse(network, first, others)
+
+  now = asked.filter(request => today.has(request.plot))
+  later = asked.filter(request => not today.has(request.plot))
+  prove (first + others).all_distinct(request => request.plot)
+  prove every request in first { asked.has(request) }
+  prove every request in others { asked.has(request) }
+  fewer_plots_cost_less(network, first, now)
+
+  // Each plot is among today's with all who are ahead of it, or among the rest with all behind.
+  prove every at in 0..others.size { not is_stranded(network, first, others, at) } by {
+    if today.has(others[at].plot) {
+      fewer_plots_cost_less(network, first + others[..at + 1], now)
+    } else {
+      fewer_plots_cost_less(network, others[at..], later)
+    }
+  }
+}
+
+spec fn is_first_to_wait(
+  network: Network,
+  owed: [Request],
+  others: [Request],
+  waiting: [Request],
+  at: Int,
+) -> Bool {
+  require 0 <= at < others.size
+
+  not fits(network, owed + others[..at + 1])
+    and every request in waiting { others[at..].has(request) }
+}
+
+proof fn fewer_plots_cost_less(network: Network, few: [Request], many: [Request]) {
+  require few.all_distinct(request => request.plot), every request in few { many.has(request) }
+  claim cost(network, few) <= cost(network, many)
+
+  fewer_plots_drink_less(few, many)
+  fewer_plots_fill_less(network, few, many)
+}
+
+proof fn fewer_plots_drink_less(few: [Request], many: [Request]) {
+  require few.all_distinct(request => request.plot), every request in few { many.has(request) }
+  claim few.sum(request => request.thirst) <= many.sum(request => request.thirst)
+
+  if few.size > 0 and many.find(few[0]) is some(at) {
+    fewer_plots_drink_less(few[1..], many.without(at))
+  }
+}
+
+proof fn fewer_plots_fill_less(network: Network, few: [Request], many: [Request]) {
+  require every request in few { many.has(request) }
+  claim channels_used(network, few) <= channels_used(network, many)
+}
