@@ -1,6 +1,7 @@
 import ./goal { Measure }
 import ./helpers { at, names }
 import ./plans { great_oasis }
+import ./rota { minutes_needed }
 
 fn Oasis.with_each(self, work: Work, cells: Str) -> Oasis {
   var next = self
@@ -49,6 +50,30 @@ test "the newest plots wait first, and building doesn't cost them tomorrow's tur
   expect dry(overgrown()) == "E7 D8"
   next = overgrown().tomorrow().with_each(:sow(:melons), "G5")
   expect names(next.owed()) == "E7 D8" and dry(next) == "E6 C7 G5"
+}
+
+// Fourteen plots of melons, of which only C5 has palms.
+fn melon_field() -> Oasis {
+  Oasis { ..Oasis(:cliff), baskets: 10_000 }
+    .with_each(:clear, "F3")
+    .with_each(:dig, "D7 C7 B7 B8 A7 E7 F7 G7 H7 E5 E3")
+    .with_each(:raise_house, "A11 B4 G10 J8 H4")
+    .with_each(:sow(:melons), "C5 F3 C4 G4 F5 D2 E6 A8 B9 A6 G6 I7 G8")
+}
+
+test "a plot that's never dry lives on time that no other plot could use" {
+  var oasis = melon_field(), dry_days = List.filled(14, 0)
+  for _ in 0..60 {
+    for i, garden in oasis.forecast().gardens { dry_days[i] += Int(garden.turn is none) }
+
+    // By the fourth day every other plot has been dry, and has gone ahead of C5 in the line.
+    rota = oasis.rota
+    rest = rota.served.filter(it => it.plot != at("C5"))
+    expect oasis.day < 4 or rota.waiting.all(it => minutes_needed(rota.network, rest + [it]) > 1440)
+    oasis = oasis.tomorrow()
+  }
+
+  expect dry_days == [27, 0, 27, 27, 27, 28, 28, 28, 28, 28, 28, 28, 28, 28]
 }
 
 test "palms can end a shortage" {

@@ -74,6 +74,7 @@ pub fn Rota.new(network: Network, owed: [Request], others: [Request]) -> Rota? {
     rota.owed == owed
       and rota.network == network
       and is_permutation(rota.served + rota.waiting, owed + others)
+      and is_in_turn(network, owed, others, rota.served, rota.waiting)
       and every request in others { rota.served.has(request) or rota.waiting.has(request) }
   }
 
@@ -120,7 +121,30 @@ pub spec fn two_days_suffice(
     and fits(network, asked.filter(request => not today.has(request.plot)))
 }
 
-// Those who wait today move to the head of the line, so the dry days go round everyone in turn.
+// The keeper goes down the line in order, and passes over a plot only if it doesn't fit with those
+// ahead of it that are served. So no plot ever waits for the sake of one behind it.
+spec fn is_in_turn(
+  network: Network,
+  owed: [Request],
+  line: [Request],
+  served: [Request],
+  waiting: [Request],
+) -> Bool {
+  served == owed + apart_from(line, waiting)
+    and waiting == line.filter(request => waiting.has(request))
+    and every at, request in line {
+      if waiting.has(request) {
+        not fits(network, owed + apart_from(line[..at], waiting) + [request])
+      }
+    }
+}
+
+spec fn apart_from(line: [Request], waiting: [Request]) -> [Request] {
+  line.filter(request => not waiting.has(request))
+}
+
+// Those who wait today move to the head of the line, so whoever has gone longest without a dry day
+// is at the back, and only gets what nobody else can use.
 pub fn Rota.tomorrow(self) -> Rota {
   claim result.owed == @waiting and result.network == @network
 
@@ -128,6 +152,7 @@ pub fn Rota.tomorrow(self) -> Rota {
   claim every request in @waiting { result.served.has(request) }
   claim every request in @served { result.served.has(request) or result.waiting.has(request) }
   claim is_permutation(result.served + result.waiting, @served + @waiting)
+  claim is_in_turn(@network, @waiting, @served, result.served, result.waiting)
 
   (served, waiting) = allot(@network, @waiting, @served)
   Rota { network: copy @network, owed: copy @waiting, served, waiting }
@@ -136,6 +161,8 @@ pub fn Rota.tomorrow(self) -> Rota {
 // Sets aside the shares that are owed, and then takes the others in line, if each still fits.
 fn allot(network: Network, owed: [Request], others: [Request]) -> (List<Request>, List<Request>) {
   proved require minutes_needed(network, owed) <= day_minutes
+  proved require others.all_distinct(request => request.plot)
+  claim is_in_turn(network, owed, others, result.0, result.1)
   claim every request in owed { result.0.has(request) }
   claim every request in others { result.0.has(request) or result.1.has(request) }
   claim every request in result.0 { owed.has(request) or others.has(request) }
@@ -162,14 +189,12 @@ fn allot(network: Network, owed: [Request], others: [Request]) -> (List<Request>
     invariant total_thirst(waiting) <= total_thirst(others[..at])
     invariant is_permutation(served + waiting, owed + others[..at])
     invariant every other in waiting { not fits(network, served + [other]) }
+    invariant is_in_turn(network, owed, others[..at], served, waiting)
     invariant if at > 0 and minutes_needed(network, others) <= day_minutes { served.size > 0 }
 
+    proof one_more_in_turn(network, owed, others, served, waiting, at)
     if minutes_needed(network, copy served + [request]) <= day_minutes {
-      // Whoever didn't fit before doesn't fit now.
-      prove every other in waiting { not fits(network, served + [request] + [other]) } by {
-        fewer_plots_fill_less(network, served + [other], served + [request] + [other])
-      }
-
+      proof still_no_room(network, served, waiting, request)
       served.push(request)
     } else {
       waiting.push(request)

@@ -56,3 +56,38 @@ test "a plot only waits if there's no room, and never twice" (
     rota = next
   }
 }
+
+test "no plot waits for the sake of one that has gone longer without a dry day" (
+  digs: List<u8>,
+  asks: [(u8, u8); 9],
+) {
+  network = any_network(digs)
+
+  // At 161 to 279 minutes each, nine plots always need more than a day.
+  requests = any_requests(network, asks.map(((gate, thirst)) => (gate, 80 + thirst % 60)))
+  var rota = Rota(network, [], requests) else return
+  var last_dry = List.filled(requests.size, 0)
+  for day in 1..=30 {
+    for dry in rota.waiting {
+      ahead = rota.served.filter(it => last_dry[it.plot.row] >= last_dry[dry.plot.row])
+      expect minutes_needed(network, ahead + [dry]) > 1440
+    }
+
+    for dry in rota.waiting { last_dry[dry.plot.row] = day }
+    rota = rota.tomorrow()
+  }
+}
+
+test "plots that cost the same are never more than one dry day apart" {
+  (count, thirst) = (each(9..=16), 160)
+  requests =
+    List.filled_by(count, i => Request { plot: Cell(100, i), gate: canal.channels[3], thirst })
+  var rota = Rota(canal, [], requests) else panic("refused")
+  var dry_days = List.filled(count, 0)
+  for _ in 0..60 {
+    expect rota.served.size == 8
+    for dry in rota.waiting { dry_days[dry.plot.row] += 1 }
+    expect dry_days.all(days => dry_days.all(other => days <= other + 1))
+    rota = rota.tomorrow()
+  }
+}

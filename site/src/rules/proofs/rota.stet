@@ -73,3 +73,44 @@ proof fn fewer_plots_fill_less(network: Network, few: [Request], many: [Request]
   require every request in few { many.has(request) }
   claim channels_used(network, few) <= channels_used(network, many)
 }
+
+// Whoever didn't fit before doesn't fit once another plot is served.
+proof fn still_no_room(network: Network, served: [Request], waiting: [Request], request: Request) {
+  require every other in waiting { not fits(network, served + [other]) }
+  claim every other in waiting { not fits(network, served + [request] + [other]) } by {
+    fewer_plots_fill_less(network, served + [other], served + [request] + [other])
+    sum_join(served, [other], it => it.thirst)
+    sum_join(served, [request], it => it.thirst)
+    sum_join(served + [request], [other], it => it.thirst)
+  }
+}
+
+proof fn one_more_in_turn(
+  network: Network,
+  owed: [Request],
+  line: [Request],
+  served: [Request],
+  waiting: [Request],
+  at: Int,
+) {
+  require 0 <= at < line.size, line.all_distinct(request => request.plot)
+  require is_in_turn(network, owed, line[..at], served, waiting)
+  claim is_in_turn(network, owed, line[..at + 1], served + [line[at]], waiting)
+  claim if not fits(network, served + [line[at]]) {
+    is_in_turn(network, owed, line[..at + 1], served, waiting + [line[at]])
+  }
+
+  more = waiting + [line[at]]
+  prove not line[..at].has(line[at]) and not waiting.has(line[at])
+  prove line[..at + 1] == line[..at] + [line[at]]
+  filter_same(line[..at], it => more.has(it), it => waiting.has(it))
+  prove every upto in 0..=at {
+    apart_from(line[..upto], more) == apart_from(line[..upto], waiting)
+  } by {
+    filter_same(line[..upto], it => not more.has(it), it => not waiting.has(it))
+  }
+
+  prove every upto in 0..=at {
+    line[..at + 1][..upto] == line[..upto] and line[..at][..upto] == line[..upto]
+  }
+}
