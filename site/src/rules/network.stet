@@ -61,6 +61,14 @@ pub spec fn runs_downstream(channels: [Channel]) -> Bool {
   }
 }
 
+// A branch includes all of the branches below it.
+pub proof fn branches_nest(network: Network, feeder: Channel, channel: Channel) {
+  require network.channels.has(feeder),
+    network.channels.has(channel),
+    channel.route.has(feeder.cell)
+  claim every cell in feeder.route { channel.route.has(cell) }
+}
+
 pub fn Network.new(spring: Cell) -> Network { Network { spring, channels: [] } }
 
 pub fn Network.has(self, cell: Cell) -> Bool { @channels.any(channel => channel.cell == cell) }
