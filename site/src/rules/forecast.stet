@@ -1,9 +1,11 @@
 // What the day's round means for each plot and each family. The page's figures all come from here.
 import ./cell { Cell }
-import ./layout { Layout }
+import ./oasis { Oasis }
 import ./plot { Family, Plot, Shade, Watering }
-import ./rota { Rota, Thirst }
-import ./round { Round, Turn }
+import ./rota { Request, Thirst }
+import ./round { Round, Turn, purpose }
+
+part proofs/forecast
 
 // A plot, and how it fares today. `is_owed` says that it was dry yesterday.
 pub data Garden {
@@ -23,24 +25,98 @@ pub fn Garden.baskets(self) -> Int { @plot.crop.harvest(@watering(), @shade, @is
 
 pub data Share { key family: Family, plots: Int, dry_plots: Int, minutes: Int }
 
-pub data Forecast { round: Round, gardens: List<Garden>, shares: List<Share> }
+pub type Forecast {
+  pub readonly round: Round,
+  pub readonly gardens: List<Garden>,
+  pub readonly shares: List<Share>,
+}
+  // The plots' turns and the filling make one day, and so do the families' shares and the filling.
+  claim @gardens.sum(garden => garden.minutes()) + time_filling(@round) == 24 * 60
+  claim @shares.sum(share => share.minutes) + time_filling(@round) == 24 * 60
+  claim every garden in @gardens { has_own_turn(garden, @round) }
+  claim every share in @shares { adds_up(share, @gardens) }
 
-pub fn Forecast.new(layout: Layout, rota: Rota) -> Forecast {
-  round = Round(rota)
-  gardens = layout.plots.map(plot => Garden {
+spec fn time_filling(round: Round) -> Int {
+  round.turns.filter(turn => turn.job.plot is none).sum(turn => turn.job.minutes)
+}
+
+// A plot is shown with its turn in the round, which is a full one through a channel beside it. It's
+// shown as dry only if it has none, and then it wasn't dry yesterday.
+spec fn has_own_turn(garden: Garden, round: Round) -> Bool {
+  cell = garden.plot.cell
+  match garden.turn {
+    some(turn) => round.turns.has(turn)
+      and turn.job.plot == cell
+      and turn.job.minutes >= garden.thirst
+      and turn.job.channel.cell.touches(cell)
+    none => not garden.is_owed and every turn in round.turns { turn.job.plot != cell }
+  }
+}
+
+spec fn adds_up(share: Share, gardens: [Garden]) -> Bool {
+  family = share.family
+  share.plots == gardens.count(it => it.plot.family == family)
+    and share.dry_plots == gardens.count(it => it.plot.family == family and it.turn is none)
+    and share.minutes == gardens.sum(it => if it.plot.family == family { it.minutes() } else { 0 })
+}
+
+spec fn describes(garden: Garden, plot: Plot, oasis: Oasis) -> Bool {
+  garden.plot == plot
+    and garden.shade == oasis.layout.shade(plot)
+    and garden.thirst == oasis.layout.thirst(plot)
+    and garden.is_owed == oasis.rota.owed.any(request => request.plot == plot.cell)
+    and (garden.turn is none) == oasis.rota.waiting.any(request => request.plot == plot.cell)
+}
+
+pub fn Forecast.new(oasis: Oasis) -> Forecast {
+  claim result.round == Round(oasis.rota)
+  claim result.gardens.size == oasis.layout.plots.size
+  claim every at, plot in oasis.layout.plots { describes(result.gardens[at], plot, oasis) }
+  claim result.shares.map(share => share.family) == oasis.layout.houses.map(house => house.family)
+
+  round = Round(oasis.rota)
+  prove waters_just(round, oasis.rota.served)
+  gardens = oasis.layout.plots.map(plot => garden_of(plot, oasis, round))
+  shares = oasis.layout.houses.map(house => share_of(house.family, gardens))
+  prove every at, plot in oasis.layout.plots { gardens[at].plot == plot }
+  prove every at, house in oasis.layout.houses { shares[at].family == house.family }
+  prove every garden in gardens { has_own_turn(garden, round) }
+  prove every share in shares { adds_up(share, gardens) }
+  prove every request in oasis.rota.served {
+    any plot in oasis.layout.plots { plot.cell == request.plot }
+  }
+
+  proof gardens_have_all_the_water(gardens, round)
+  proof shares_have_all_the_water(shares, gardens)
+  Forecast { round, gardens, shares }
+}
+
+fn garden_of(plot: Plot, oasis: Oasis, round: Round) -> Garden {
+  proved require oasis.layout.plots.has(plot) and waters_just(round, oasis.rota.served)
+  claim describes(result, plot, oasis)
+  claim has_own_turn(result, round)
+
+  layout = oasis.layout
+  proof asks_once(oasis.rota.served, oasis.rota.waiting)
+  prove every request in oasis.rota.served {
+    if request.plot == plot.cell {
+      request.thirst == layout.thirst(plot) and request.gate.cell.touches(plot.cell)
+    }
+  }
+
+  Garden {
     plot,
     shade: layout.shade(plot),
     thirst: layout.thirst(plot),
     is_on_silt: layout.land.ground(plot.cell) == :silt,
-    is_owed: rota.owed.any(request => request.plot == plot.cell),
+    is_owed: oasis.rota.owed.any(request => request.plot == plot.cell),
     turn: round.turns.first_where(turn => turn.job.plot == plot.cell),
-  })
-
-  shares = layout.houses.map(house => share_of(house.family, gardens))
-  Forecast { round, gardens, shares }
+  }
 }
 
 fn share_of(family: Family, gardens: [Garden]) -> Share {
+  claim result.family == family and adds_up(result, gardens)
+
   own = gardens.filter(garden => garden.plot.family == family)
   Share {
     family,
@@ -59,12 +135,26 @@ pub fn Forecast.garden_for(self, turn: Turn) -> Garden? { @garden_at(try turn.jo
 
 pub fn Forecast.fillings(self) -> List<Turn> { @round.turns.filter(turn => turn.job.plot is none) }
 
-pub fn Forecast.filling_minutes(self) -> Int { @fillings().sum(turn => turn.job.minutes) }
+pub fn Forecast.filling_minutes(self) -> Int {
+  claim result == time_filling(@round)
 
-pub fn Forecast.watering_minutes(self) -> Int { @shares.sum(share => share.minutes) }
+  @fillings().sum(turn => turn.job.minutes)
+}
+
+pub fn Forecast.watering_minutes(self) -> Int {
+  claim result + time_filling(@round) == 24 * 60
+
+  @shares.sum(share => share.minutes)
+}
 
 // The time that's shared out beyond what the watered plots need.
 pub fn Forecast.spare_minutes(self) -> Int {
+  claim result >= 0
+  claim result
+      + time_filling(@round)
+      + @gardens.sum(it => if it.turn is none { 0 } else { it.thirst })
+    == 24 * 60
+
   @watered().sum(garden => garden.minutes() - garden.thirst)
 }
 

@@ -69,7 +69,7 @@ pub fn Oasis.new(land: Land) -> Oasis {
   Oasis { layout, rota, day: 1, baskets: 40 }
 }
 
-pub fn Oasis.forecast(self) -> Forecast { Forecast(@layout, @rota) }
+pub fn Oasis.forecast(self) -> Forecast { Forecast(self) }
 
 // This is none once every goal is met.
 pub fn Oasis.goal(self) -> Goal? { goals.get(@goals_met) }

@@ -42,7 +42,8 @@ spec fn fills_the_way_first(jobs: [Job]) -> Bool {
 
 spec fn fills(job: Job, cell: Cell) -> Bool { job.plot is none and job.channel.cell == cell }
 
-spec fn purpose(job: Job) -> (Bool, Cell) { (job.plot is none, job.plot else job.channel.cell) }
+// Whether the job is a filling, and which cell it is for.
+pub spec fn purpose(job: Job) -> (Bool, Cell) { (job.plot is none, job.plot else job.channel.cell) }
 
 // The job waters a plot that's served, through that plot's own gate, or fills a channel on the way.
 spec fn is_called_for(job: Job, rota: Rota) -> Bool {
