@@ -129,6 +129,17 @@ pub fn Oasis.after(self, work: Work, cell: Cell) -> Oasis {
 pub fn Oasis.tomorrow(self) -> Oasis {
   claim result.layout == @layout and result.day == min(@day + 1, highest_count)
 
+  // The day brings in what was forecast, and a reward just if it met the goal.
+  claim if @goal() is some(goal) and goal.is_met_by(@forecast()) {
+    result.goals_met == @goals_met + 1
+      and result.baskets == min(@baskets + @forecast().harvest() + goal.reward, highest_count)
+  } else {
+    result.goals_met == @goals_met
+      and result.baskets == min(@baskets + @forecast().harvest(), highest_count)
+  }
+
+  claim result.baskets >= @baskets and result.rota == @rota.tomorrow()
+
   // A plot that isn't served today is owed tomorrow, and a rota serves all that it owes.
   claim every plot in @layout.plots {
     is_listed(@layout, plot, @rota.served) or is_listed(@layout, plot, result.rota.owed)
@@ -154,6 +165,13 @@ pub fn Oasis.tomorrow(self) -> Oasis {
 pub proof fn never_dry_twice(oasis: Oasis, plot: Plot) {
   require oasis.layout.plots.has(plot)
   claim has_full_turn(oasis, plot) or has_full_turn(oasis.tomorrow(), plot)
+
+  served_means_a_full_turn(oasis, plot)
+  served_means_a_full_turn(oasis.tomorrow(), plot)
+}
+
+proof fn served_means_a_full_turn(oasis: Oasis, plot: Plot) {
+  claim if is_listed(oasis.layout, plot, oasis.rota.served) { has_full_turn(oasis, plot) }
 }
 
 spec fn has_full_turn(oasis: Oasis, plot: Plot) -> Bool {
@@ -221,6 +239,7 @@ fn requests(layout: Layout) -> List<Request> {
   claim every request in result { is_genuine(layout, request) }
   claim every plot in layout.plots { is_listed(layout, plot, result) }
   claim result.all_distinct(request => request.plot)
+  claim never panics
 
   var found = List<Request>()
   for at, plot in layout.plots {

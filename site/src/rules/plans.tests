@@ -84,3 +84,13 @@ pub fn thirsty_oasis() -> Oasis {
   for column in 4..=8 { oasis = saving_up(oasis, :sow(:melons), Cell(column, 5)) }
   oasis.tomorrow()
 }
+
+// The oasis with melons wherever the keeper allows them.
+pub fn strained(take oasis: Oasis) -> Oasis {
+  while oasis.baskets < 1000 { oasis = oasis.tomorrow() }
+  for plot in copy oasis.layout.plots {
+    oasis = oasis.after(:sow(:melons), plot.cell) catch _ { continue }
+  }
+
+  oasis.tomorrow()
+}
