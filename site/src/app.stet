@@ -5,6 +5,7 @@ import extra/zoomable { Zoom, Zoomable }
 import widgets/shortcuts
 import widgets/toasts
 import widgets/tooltips
+import ./day
 import ./game
 import ./keys
 import ./panels/goal_card { GoalCard }
@@ -12,6 +13,13 @@ import ./panels/side { Side }
 import ./panels/toolbar { Toolbar }
 import ./scene/light
 import ./scene/scene { Scene }
+
+// No handler, including one that's added later, changes the oasis while a round is under way,
+// since each caller of `save` has to prove that it's dawn.
+claim never uses Storage.set except [game.save]
+
+// Nor does one cut a round short to get at the oasis.
+claim never uses day.rewind except [game.start_at_dawn]
 
 view Page() {
   var listener = shortcuts.Listener()

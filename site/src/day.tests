@@ -62,3 +62,18 @@ test "a round that has begun can't be changed, and nor can yesterday" {
   tab.press("z")
   expect tab.count(css(".bed")) == 4 and text(tab, "#day") == "Day 2"
 }
+
+test "no tool, and no Undo, touches the saved oasis while the round runs or is paused" {
+  tab = open_tab("/")
+  use(tab, "channel", "C4")
+  at_dawn = tab.stored(:local, "oasis")
+  for _ in 0..each(1, 2) { tab.press("p") }
+  for (tool, cell) in [
+    ("channel", "G4"), ("roses", "E3"), ("palm", "C6"), ("house", "H7"), ("clear", "F3"),
+  ] {
+    use(tab, tool, cell)
+  }
+
+  tab.press("z")
+  expect tab.is_disabled("Undo") and tab.stored(:local, "oasis") == at_dawn
+}

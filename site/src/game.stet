@@ -16,23 +16,36 @@ pub live can_undo = @history.can_undo()
 
 // Fails with a Refusal if the work can't be done.
 pub fn build(work: Work, cell: Cell) {
-  before = @slot.change(it => replace(edit it, it.after(work, cell)))
+  proved require day.phase == :dawn
+
+  before = save(it => it.after(work, cell))
   @history.record(before)
 }
 
 pub fn take_back() {
+  proved require day.phase == :dawn
+
   var earlier = copy @oasis
-  if @history.undo(edit earlier) { @slot.set(earlier) }
+  if @history.undo(edit earlier) { _ = save(_ => earlier) }
 }
 
 pub fn end_day() {
+  proved require day.phase != :dawn  // There's no harvest without a round.
+
   start_at_dawn()
-  @slot.change(it => it = it.tomorrow())
+  _ = save(it => it.tomorrow())
 }
 
 pub fn found(land: Land) {
   start_at_dawn()
-  @slot.set(Oasis(land))
+  _ = save(_ => Oasis(land))
+}
+
+// Every change goes through here, as app.stet claims. Returns the oasis that was replaced.
+fn save<E: Copy>(next: pure fn(Oasis) -> Oasis fails E) -> Oasis fails E {
+  proved require day.phase == :dawn
+
+  @slot.change(it => replace(edit it, next(it)))
 }
 
 // What could be undone, and the round that was under way, belong to an oasis that's been replaced.

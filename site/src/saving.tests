@@ -53,6 +53,28 @@ test "Undo can't erase another tab's work" {
   expect first.is_disabled("Undo") and first.count(css(".bed")) == 5
 }
 
+test "work in another tab sends a round that's under way back to dawn, with no harvest" {
+  (first, second) = (open_tab("/"), open_tab("/"))
+  first.set_frame_rate(4)
+  first.click("Open the spring")
+  wait(2s)
+  expect text(first, "#clock") == "10:00"
+  use(second, "barley", "E3")
+  wait(20s)
+  expect text(first, "#day, #baskets, #clock") == "Day 1 | 30 baskets | 06:00"
+}
+
+test "a day that's cut short by a reload starts again at dawn" {
+  tab = open_game(Oasis(:cliff).tomorrow())
+  tab.set_frame_rate(4)
+  tab.click("Open the spring")
+  wait(2s)
+  expect text(tab, "#clock") == "10:00"
+  tab.reload()
+  wait(20s)
+  expect text(tab, "#day, #baskets, #clock") == "Day 2 | 55 baskets | 06:00"
+}
+
 test "a damaged save gives a new game" {
   tab = open_tab("/")
   (good, bad) = each(
@@ -67,6 +89,9 @@ test "a damaged save gives a new game" {
   tab.store(:local, "oasis", json.encode(Oasis(:cliff).tomorrow()).replace(good, bad))
   tab.reload()
   expect text(tab, "#day, #baskets") == "Day 1 | 40 baskets"
+  pass_day(tab)
+  tab.reload()
+  expect text(tab, "#day, #baskets") == "Day 2 | 55 baskets"
 }
 
 test "the game goes on when the browser can't save it" {
