@@ -11,6 +11,10 @@ test "a new channel takes the shortest way from the spring" {
   expect network.channels.any(channel => names(channel.route) == "B1 C1 C2")
 }
 
+test "a channel beside the spring draws from the spring, and not from a longer way round" {
+  expect dug("B1 B2 A2").channels.map(channel => names(channel.route)) == ["A2", "B1", "B1 B2"]
+}
+
 test "a channel needs water beside it, and a cell of its own" {
   var network = dug("B1")
   expect network.source_for(at("C2")) is none

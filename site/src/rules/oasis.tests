@@ -107,3 +107,15 @@ test "a dry plot counts against its family, and toward no goal" {
   expect [Measure.plots, :families, :silt].map(measure => measure.of(today)) == [9, 3, 0]
   expect Measure.harvest.of(today) == 3 + 2 + 7 * 7
 }
+
+test "a goal with two targets needs both" {
+  today = overgrown().forecast()
+  expect goals[2].targets == [(Measure.families, 3), (Measure.plots, 10)]
+  expect Measure.families.of(today) == 3 and Measure.plots.of(today) == 9
+  expect not goals[2].is_met_by(today)
+}
+
+test "a palm counts toward the grove even on a day when its plot is dry" {
+  oasis = overgrown().with_each(:plant_palm, "D8")
+  expect dry(oasis) == "E7 D8" and Measure.palms.of(oasis.forecast()) == 4
+}
