@@ -102,19 +102,21 @@ pub fn Oasis.after(self, work: Work, cell: Cell) -> Oasis {
     result.layout == @layout.after(work, cell) and result.goals_met == @goals_met
   }
 
+  // These come straight from the rota, so that a slip in `owed` or `line` can't empty the claims.
+  spec promised = @rota.owed.map(request => request.plot)
+  spec today = @rota.served.map(request => request.plot)
+
   // The keeper has to allow work if today's plots still fit in one day, and the rest in another.
   claim if @layout.after(work, cell) returns next
       and next.plots.size > 0
       and @price(work) <= @baskets {
-    if two_days_suffice(next.network, requests(next), @owed(), @line()[..@rota.served.size]) {
-      succeeds
-    }
+    if two_days_suffice(next.network, requests(next), promised, today) { succeeds }
   }
 
   // Nothing that's built can take the water from a plot that was dry yesterday.
   claim if succeeds {
     every plot in result.layout.plots {
-      if @owed().has(plot.cell) { is_listed(result.layout, plot, result.rota.owed) }
+      if promised.has(plot.cell) { is_listed(result.layout, plot, result.rota.owed) }
     }
   }
 
@@ -122,7 +124,9 @@ pub fn Oasis.after(self, work: Work, cell: Cell) -> Oasis {
   if layout.plots.is_empty() { fail Refusal.last_plot }
   price = @price(work)
   if price > @baskets { fail Refusal.too_poor(price) }
-  rota = arrange(layout, @line(), @owed()) else fail Refusal.too_little_water
+  line = @line()
+  prove line[..today.size] == today
+  rota = arrange(layout, line, @owed()) else fail Refusal.too_little_water
   Oasis { ..self, layout, rota, baskets: @baskets - price }
 }
 
