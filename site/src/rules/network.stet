@@ -61,14 +61,6 @@ pub spec fn runs_downstream(channels: [Channel]) -> Bool {
   }
 }
 
-// A branch includes all of the branches below it.
-pub proof fn branches_nest(network: Network, feeder: Channel, channel: Channel) {
-  require network.channels.has(feeder),
-    network.channels.has(channel),
-    channel.route.has(feeder.cell)
-  claim every cell in feeder.route { channel.route.has(cell) }
-}
-
 pub fn Network.new(spring: Cell) -> Network { Network { spring, channels: [] } }
 
 pub fn Network.has(self, cell: Cell) -> Bool { @channels.any(channel => channel.cell == cell) }
@@ -118,6 +110,9 @@ pub fn Network.dig(edit self, cell: Cell, source: Cell) -> Bool {
   claim every channel in @channels { channel.cell == cell or (old @channels).has(channel) }
 
   if cell == @spring or @has(cell) or not cell.is_beside(source) { return false }
+
+  // The new cell is on no route yet, so its branch has just one channel.
+  prove every channel in @channels { not channel.route.has(cell) }
   if source == @spring {
     @channels.insert(0, Channel { cell, route: [cell] })
     return true

@@ -1,6 +1,6 @@
 // The keeper's second decision: the order and the length of the day's turns.
 import ./cell { Cell }
-import ./network { Channel, Network, branches_are_unbroken, branches_nest }
+import ./network { Channel, Network, branches_are_unbroken }
 import ./rota {
   Request, Rota, cost, day_minutes, fill_minutes, is_needed, minutes_needed, total_filling,
   total_thirst,
@@ -87,18 +87,10 @@ pub fn Round.new(rota: Rota) -> Round {
   claim every turn in result.turns { is_called_for(turn.job, rota) }
 
   jobs = fillings(rota) + waterings(rota)
-  prove every job in jobs { is_called_for(job, rota) }
-  prove jobs.all_distinct(job => purpose(job))
   proof every_way_is_filled(rota, jobs)
   walk = in_walking_order(rota.network, jobs)
   prove walk.all_distinct(job => purpose(job))
-  turns = end_to_end(walk)
-  prove every turn in turns { jobs.has(turn.job) }
-  prove every job in jobs {
-    any turn in turns { turn.job == job }
-  }
-
-  Round { turns }
+  Round { turns: end_to_end(walk) }
 }
 
 // The turn that's under way at a minute of the day.

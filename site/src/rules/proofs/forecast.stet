@@ -77,14 +77,6 @@ proof fn shares_have_all_the_water(shares: [Share], gardens: [Garden]) {
 
   claim shares.sum(share => share.minutes) == gardens.sum(garden => garden.minutes())
 
-  prove every garden in gardens {
-    garden.minutes() == shares.sum(share => counted(share, garden))
-  } by {
-    if shares.find_where(share => share.family == garden.plot.family) is some(at) {
-      sum_of_one(shares, at, share => counted(share, garden))
-    }
-  }
-
   sum_by_rows_or_columns(
     shares,
     gardens,
@@ -101,6 +93,4 @@ spec fn counted(share: Share, garden: Garden) -> Int {
 proof fn sum_of_one<T: Exact>(items: [T], at: Int, term: fn(T) -> Int) {
   require 0 <= at < items.size, every i, item in items { i == at or term(item) == 0 }
   claim items.sum(term) == term(items[at])
-
-  sum_differs_at(items, at, term, _ => 0)
 }

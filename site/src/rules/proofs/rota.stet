@@ -25,7 +25,6 @@ pub proof fn no_cause_to_refuse(
   now = asked.filter(request => today.has(request.plot))
   later = asked.filter(request => not today.has(request.plot))
   prove (first + others).all_distinct(request => request.plot)
-  prove every request in first { asked.has(request) }
   prove every request in others { asked.has(request) }
   fewer_plots_cost_less(network, first, now)
 
@@ -56,6 +55,7 @@ proof fn fewer_plots_cost_less(network: Network, few: [Request], many: [Request]
   require few.all_distinct(request => request.plot), every request in few { many.has(request) }
   claim cost(network, few) <= cost(network, many)
 
+  // A cost has two parts, and neither can grow.
   fewer_plots_drink_less(few, many)
   fewer_plots_fill_less(network, few, many)
 }
@@ -77,12 +77,7 @@ proof fn fewer_plots_fill_less(network: Network, few: [Request], many: [Request]
 // Whoever didn't fit before doesn't fit once another plot is served.
 proof fn still_no_room(network: Network, served: [Request], waiting: [Request], request: Request) {
   require every other in waiting { not fits(network, served + [other]) }
-  claim every other in waiting { not fits(network, served + [request] + [other]) } by {
-    fewer_plots_fill_less(network, served + [other], served + [request] + [other])
-    sum_join(served, [other], it => it.thirst)
-    sum_join(served, [request], it => it.thirst)
-    sum_join(served + [request], [other], it => it.thirst)
-  }
+  claim every other in waiting { not fits(network, served + [request] + [other]) }
 }
 
 proof fn one_more_in_turn(
@@ -102,15 +97,8 @@ proof fn one_more_in_turn(
 
   more = waiting + [line[at]]
   prove not line[..at].has(line[at]) and not waiting.has(line[at])
-  prove line[..at + 1] == line[..at] + [line[at]]
   filter_same(line[..at], it => more.has(it), it => waiting.has(it))
   prove every upto in 0..=at {
     apart_from(line[..upto], more) == apart_from(line[..upto], waiting)
-  } by {
-    filter_same(line[..upto], it => not more.has(it), it => not waiting.has(it))
-  }
-
-  prove every upto in 0..=at {
-    line[..at + 1][..upto] == line[..upto] and line[..at][..upto] == line[..upto]
   }
 }

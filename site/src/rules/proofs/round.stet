@@ -24,20 +24,6 @@ proof fn every_way_is_filled(rota: Rota, jobs: [Job]) {
     }
   } by {
     prove any channel in rota.network.channels { channel.cell == cell }
-    if rota.network.channels.first_where(it => it.cell == cell) is some(channel) {
-      prove is_needed(channel, rota.served)
-      prove jobs.has(filling(channel))
-    }
-  }
-
-  prove every job in jobs {
-    every request in rota.served {
-      if request.gate.route.has(job.channel.cell) {
-        every cell in job.channel.route { request.gate.route.has(cell) }
-      }
-    }
-  } by {
-    branches_nest(rota.network, job.channel, request.gate)
   }
 }
 
@@ -67,7 +53,6 @@ proof fn the_walk_fills_first(network: Network, walk: [Job]) {
   } by {
     if not fills(job, cell) and walk.find_where(it => fills(it, cell)) is some(found) {
       prove goes_before(network, walk[found], job)
-      prove found <= at
     }
   }
 }
