@@ -12,15 +12,14 @@ import ./plans { great_oasis, strained, thirsty_oasis }
 // Each move picks one of the cells that suit its work, and a move with no work ends the day.
 type Move = (Work?, u8)
 
-const camps = Land.all.map(land => Oasis(land))
-const great_oases = Land.all.map(land => great_oasis(land))
-const shortages = [thirsty_oasis()] + great_oases.map(oasis => strained(oasis))
+const thirsty = thirsty_oasis()
 
-expect shortages.all(oasis => oasis.owed().size > 0)
-
-test "the rules hold through any game, and so does saving" (moves: List<Move>) {
+test "the rules hold through any game, and so does saving" (land: Land, moves: List<Move>) {
   set_time_limit(240s)
-  for start in camps + great_oases + shortages { _ = played(start, moves) }
+  great = great_oasis(land)
+  short = strained(great)
+  expect short.owed().size > 0
+  for start in [thirsty, Oasis(land), great, short] { _ = played(start, moves) }
 }
 
 // Generated games are short, and would never take a camp as far as a shortage.
@@ -30,7 +29,7 @@ test "the rules hold through a long game, from the camp to a shortage" {
     none, none, none, Work.dig, Work.dig, Work.sow(:barley), Work.sow(:roses), Work.sow(:melons),
     Work.sow(:melons), Work.plant_palm, Work.raise_house, Work.clear,
   ]
-  camp = camps[each(0..camps.size)]
+  camp = Oasis(Land.all[each(0..Land.all.size)])
   var short_days = 0
   for seed in 1..=3 {
     var rng = random.new(u64(seed))
