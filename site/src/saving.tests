@@ -64,6 +64,24 @@ test "work in another tab sends a round that's under way back to dawn, with no h
   expect text(first, "#day, #baskets, #clock") == "Day 1 | 30 baskets | 06:00"
 }
 
+test "Undo in a tab that slept through another's play doesn't erase that game" {
+  tab = open_tab("/")
+  use(tab, "barley", "E3")
+  tab.store(:local, "oasis", json.encode(thirsty_oasis()), is_heard: false)
+  tab.press("z")
+  tab.reload()
+  expect text(tab, "#day, #baskets") == "Day 40 | 284 baskets"
+}
+
+test "a round that slept through another tab's play harvests nothing, and meets no goal" {
+  tab = open_tab("/")
+  tab.click("Open the spring")
+  tab.store(:local, "oasis", json.encode(thirsty_oasis()), is_heard: false)
+  tab.click("Skip to dawn")
+  expect text(tab, "#day, #baskets, #clock") == "Day 40 | 284 baskets | 06:00"
+  expect not text(tab, ".toast").contains("The goal is met")
+}
+
 test "a day that's cut short by a reload starts again at dawn" {
   tab = open_game(Oasis(:cliff).tomorrow())
   tab.set_frame_rate(4)
