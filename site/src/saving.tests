@@ -1,5 +1,5 @@
 import json
-import test_tabs { css, open_tab, wait }
+import test_tabs { BrowserTab, css, open_tab, wait }
 import ./helpers { about, open_game, pass_day, text, use }
 import ./rules/oasis { Oasis }
 import ./rules/plans { thirsty_oasis }
@@ -80,6 +80,41 @@ test "a round that slept through another tab's play harvests nothing, and meets 
   tab.click("Skip to dawn")
   expect text(tab, "#day, #baskets, #clock") == "Day 40 | 284 baskets | 06:00"
   expect not text(tab, ".toast").contains("The goal is met")
+}
+
+type Step = sow | clear | undo | open_or_pause | skip | wait_a_day | found
+
+fn take_step(tab: BrowserTab, step: Step) {
+  match step {
+    :sow => use(tab, "barley", "E3")
+    :clear => use(tab, "clear", "C6")
+    :undo => tab.press("z")
+    :open_or_pause => tab.press("p")
+    :skip => tab.press("s")
+    :wait_a_day => wait(13s)
+    :found => for button in ["New oasis", "Begin"] { tab.click(button) }
+  }
+}
+
+test "nothing that a tab does can change a saved game that it hasn't shown" {
+  set_time_limit(240s)
+  tab = open_tab("/")
+  tab.set_frame_rate(4)
+
+  // The tab is left with or without work to undo, and at dawn, in a round or paused.
+  if each(false, true) { use(tab, "barley", "G4") }
+  for _ in 0..each(0, 1, 2) { tab.press("p") }
+
+  newer = json.encode(Oasis(:cliff).tomorrow().tomorrow())
+  tab.store(:local, "oasis", newer, is_heard: false)
+  take_step(tab, Step.all[each(0..Step.all.size)])
+  expect tab.stored(:local, "oasis") == newer
+
+  // A tab that has tried to save has caught up, and can play on.
+  tab.press("s")
+  if text(tab, "#day") == "Day 1" { pass_day(tab) }
+  pass_day(tab)
+  expect text(tab, "#day, #baskets") == "Day 4 | 85 baskets"
 }
 
 test "a day that's cut short by a reload starts again at dawn" {
