@@ -34,7 +34,7 @@ pub fn open_or_pause() {
 pub fn finish() {
   if @phase == :dawn { return }
   aim = game.oasis.goal()
-  game.end_day()
+  if not game.end_day() { return }
   if aim is some(goal) and game.oasis.goal() != goal { celebrate(goal) }
 }
 

@@ -1,11 +1,13 @@
 // The game that's being played, and the only ways to change it. It's saved after every change.
 import storage
 import extra/undo
+import widgets/toasts
 import ./day
 import ./rules/cell { Cell }
 import ./rules/land { Land }
 import ./rules/layout { Work }
 import ./rules/oasis { Oasis }
+import ./words
 
 live slot = storage.slot("oasis", Oasis(:cliff), on.outside_change: start_at_dawn())
 var history = undo.History<Oasis>.new(max_steps: 100)
@@ -18,34 +20,44 @@ pub live can_undo = @history.can_undo()
 pub fn build(work: Work, cell: Cell) {
   proved require day.phase == :dawn
 
-  before = save(it => it.after(work, cell))
-  @history.record(before)
+  before = copy @oasis
+  if save(before.after(work, cell)) { @history.record(before) }
 }
 
 pub fn take_back() {
   proved require day.phase == :dawn
 
   var earlier = copy @oasis
-  if @history.undo(edit earlier) { _ = save(_ => earlier) }
+  if @history.undo(edit earlier) { _ = save(earlier) }
 }
 
-pub fn end_day() {
+// Returns false if there's no harvest, because another tab has replaced the oasis.
+pub fn end_day() -> Bool {
   proved require day.phase != :dawn  // There's no harvest without a round.
 
   start_at_dawn()
-  _ = save(it => it.tomorrow())
+  save(@oasis.tomorrow())
 }
 
 pub fn found(land: Land) {
   start_at_dawn()
-  _ = save(_ => Oasis(land))
+  _ = save(Oasis(land))
 }
 
-// Every change goes through here, as app.stet claims. Returns the oasis that was replaced.
-fn save<E: Copy>(next: pure fn(Oasis) -> Oasis fails E) -> Oasis fails E {
+// Every change goes through here, as app.stet claims. A tab that was asleep may have missed
+// another's saves. It then catches up, leaves the newer game alone, and returns false.
+fn save(next: Oasis) -> Bool {
   proved require day.phase == :dawn
 
-  @slot.change(it => replace(edit it, next(it)))
+  shown = copy @oasis
+  is_saved = @slot.change(saved => {
+    if saved != shown { return false }
+    saved = next
+    true
+  })
+
+  if not is_saved { toasts.show(words.changed_elsewhere, kind: :warning) }
+  is_saved
 }
 
 // What could be undone, and the round that was under way, belong to an oasis that's been replaced.

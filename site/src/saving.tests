@@ -79,7 +79,7 @@ test "a round that slept through another tab's play harvests nothing, and meets 
   tab.store(:local, "oasis", json.encode(thirsty_oasis()), is_heard: false)
   tab.click("Skip to dawn")
   expect text(tab, "#day, #baskets, #clock") == "Day 40 | 284 baskets | 06:00"
-  expect not text(tab, ".toast").contains("The goal is met")
+  expect text(tab, ".toast") == "That wasn't done, since the oasis has changed in another tab. ×"
 }
 
 type Step = sow | clear | undo | open_or_pause | skip | wait_a_day | found

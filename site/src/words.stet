@@ -57,6 +57,7 @@ pub fn doing(forecast: Forecast, now: Turn?) -> Text {
 }
 
 pub const round_has_begun = "The round has begun. Work starts again at dawn."
+pub const changed_elsewhere = "That wasn't done, since the oasis has changed in another tab."
 
 pub fn refusal(reason: Refusal) -> Text {
   match reason {
