@@ -1,5 +1,5 @@
-import test_tabs { css, open_blank_tab, open_tab }
-import ./helpers { about, text, use }
+import test_tabs { css, open_tab }
+import ./helpers { about, open_on_phone, text, use }
 
 with test_tabs
 
@@ -76,10 +76,7 @@ test "the keyboard can pick a tool, move, build and undo" {
 
 test "the page fits a phone, where a tap builds" {
   set_time_limit(120s)
-  tab = open_blank_tab()
-  tab.add_touch_screen()
-  tab.resize(390, 800)
-  tab.visit("/")
+  tab = open_on_phone()
   expect not tab.overflows_horizontally(css("html"))
   expect tab.bounding_box(css("#cell-E6")).width > 44.0
   tab.tap(css("#cell-E6"))

@@ -1,5 +1,5 @@
 import json
-import test_tabs { BrowserTab, css, open_tab }
+import test_tabs { BrowserTab, css, open_blank_tab, open_tab }
 import ./rules/oasis { Oasis }
 
 // Picks up a tool, and presses Enter on each of the named cells. A click on the map would need
@@ -23,5 +23,13 @@ pub fn pass_day(tab: BrowserTab) {
 pub fn open_game(oasis: Oasis) -> BrowserTab {
   tab = open_tab("/")
   tab.store(:local, "oasis", json.encode(oasis))
+  tab
+}
+
+pub fn open_on_phone() -> BrowserTab {
+  tab = open_blank_tab()
+  tab.add_touch_screen()
+  tab.resize(390, 800)
+  tab.visit("/")
   tab
 }
