@@ -1,6 +1,6 @@
 // Moving round the map, and seeing the square that's to be built on. These all need Chromium.
-import test_tabs { BrowserTab, css }
-import ./helpers { open_on_phone }
+import test_tabs { BrowserTab, css, wait }
+import ./helpers { open_on_phone, use }
 
 with test_tabs
 
@@ -18,4 +18,41 @@ test "two quick swipes both move the map" {
   before = tab.bounding_box(css("#cell-E6"))
   for _ in 0..2 { swipe_left(tab) }
   expect (before.x - tab.bounding_box(css("#cell-E6")).x).round() == 120.0
+}
+
+test "a double tap doesn't zoom the map, even straight after a swipe" {
+  set_time_limit(120s)
+  tab = open_on_phone()
+  use(tab, "look", "")
+  swipe_left(tab)
+  before = tab.bounding_box(css("#cell-E6"))
+  for _ in 0..2 {
+    tab.finger_down(stage, 140.0, 150.0)
+    tab.finger_up()
+  }
+
+  expect tab.bounding_box(css("#cell-E6")) == before
+}
+
+test "a pinch keeps its zoom when the fingers lift side by side" {
+  set_time_limit(120s)
+  tab = open_on_phone()
+  before = tab.bounding_box(css("#cell-E6"))
+  tab.finger_down(stage, 100.0, 150.0, 1)
+  tab.finger_down(stage, 280.0, 150.0, 2)
+  tab.finger_move(stage, 180.0, 150.0, 1)
+  tab.finger_move(stage, 200.0, 150.0, 2)
+  for finger in 1..=2 { tab.finger_up(finger) }
+  expect tab.bounding_box(css("#cell-E6")).width < before.width / 2.0
+}
+
+test "a tap on the map or on a zoom button keeps the zoom that the last one left" {
+  set_time_limit(120s)
+  tab = open_on_phone()
+  for target in ["Zoom out", css("#cell-E6"), "Zoom out", "Zoom in", css("#cell-E5"), "Zoom in"] {
+    tab.tap(target)
+    wait(1s)
+  }
+
+  expect tab.is_disabled("Zoom in")
 }
