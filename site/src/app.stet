@@ -1,6 +1,5 @@
 // Turns at the Water: a game about sharing one spring.
 import icons { Icon }
-import extra/gestures
 import extra/zoomable { Zoom, Zoomable }
 import widgets/shortcuts
 import widgets/toasts
@@ -54,16 +53,24 @@ view Stage() {
     Zoom()
   }
 
-  var zoom_at_press = Zoom()
-  var taps = gestures.Taps()
+  var zoom_before_lift = Zoom()
 
-  // Zoomable zooms in on a double tap. Here that plants two palms, so the zoom is put back.
+  // Zoomable zooms in as a double tap lifts. Here that plants two palms, so no lift moves the map.
+  // An element that heard both the press and the moves would take the pointer from Zoomable.
   <div
     class="stage"
     class.zoomed={@zoom.scale > 1.0}
-    on.pointerdown={@zoom_at_press = @zoom}
-    on.pointerup={if @taps.is_double(event) { @zoom = @zoom_at_press }}
+    on.pointermove={@zoom_before_lift = @zoom}
+    on.pointerup={@zoom = @zoom_before_lift}
   >
-    <Zoomable label="Map" zoom={edit @zoom} fills={true} most={4.0}><Scene/></Zoomable>
+    <Zoomable
+      label="Map"
+      zoom={edit @zoom}
+      fills={true}
+      most={4.0}
+      on.pointerdown={@zoom_before_lift = @zoom}
+    >
+      <Scene/>
+    </Zoomable>
   </div>
 }
