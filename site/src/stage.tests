@@ -1,5 +1,5 @@
 // Moving round the map, and seeing the square that's to be built on. These all need Chromium.
-import test_tabs { BrowserTab, css, wait }
+import test_tabs { BrowserTab, css, open_tab, wait }
 import ./helpers { open_on_phone, use }
 
 with test_tabs
@@ -55,4 +55,25 @@ test "a tap on the map or on a zoom button keeps the zoom that the last one left
   }
 
   expect tab.is_disabled("Zoom in")
+}
+
+test "the arrow keys don't lead off the edge of a zoomed map" {
+  set_time_limit(120s)
+  tab = open_tab("/")
+  for _ in 0..2 { tab.click("Zoom in") }
+  tab.focus(css("#cell-E5"))
+  for _ in 0..7 { tab.press("right") }
+  expect tab.is_focused(css("#cell-L5"))
+  expect tab.bounding_box(css("#cell-L5")).overlaps(tab.bounding_box(stage))
+}
+
+test "the square that Enter builds on stays marked when the mouse moves away" {
+  set_time_limit(120s)
+  tab = open_tab("/")
+  tab.focus(css("#cell-G7"))
+  tab.press("right")
+  tab.hover(css("#cell-J9"))
+  tab.hover(css("#tool-look"))
+  expect tab.is_focused(css("#cell-H7"))
+  expect tab.bounding_box(css(".cursor")) == tab.bounding_box(css("#cell-H7"))
 }
