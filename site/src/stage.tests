@@ -1,5 +1,5 @@
 // Moving round the map, and seeing the square that's to be built on. These all need Chromium.
-import test_tabs { BrowserTab, css, open_tab, wait }
+import test_tabs { BoundingBox, BrowserTab, css, open_tab, wait }
 import ./helpers { open_on_phone, use }
 
 with test_tabs
@@ -76,4 +76,34 @@ test "the square that Enter builds on stays marked when the mouse moves away" {
   tab.hover(css("#tool-look"))
   expect tab.is_focused(css("#cell-H7"))
   expect tab.bounding_box(css(".cursor")) == tab.bounding_box(css("#cell-H7"))
+}
+
+fn is_inside(inner: BoundingBox, outer: BoundingBox) -> Bool {
+  outer.x <= inner.x
+    and outer.y <= inner.y
+    and inner.x + inner.width <= outer.x + outer.width
+    and inner.y + inner.height <= outer.y + outer.height
+}
+
+test "wherever the keys go, the square is marked and in plain sight, at any zoom" {
+  set_time_limit(240s)
+  (width, height, zooms) = each((1280, 800, 0), (1280, 800, 1), (1280, 800, 2), (390, 800, 1))
+  tab = open_tab("/")
+  tab.resize(width, height)
+  for _ in 0..zooms { tab.click("Zoom in") }
+  (frame, card) = (tab.bounding_box(stage), tab.bounding_box(css(".goal")))
+
+  // Tab comes in at E5, and then the arrows visit each corner and the middle of each side.
+  tab.focus(css(".zoomable-frame"))
+  for (key, presses) in [
+    ("tab", 1), ("up", 4), ("right", 7), ("down", 5), ("down", 6), ("left", 5), ("left", 6),
+    ("up", 5), ("up", 6),
+  ] {
+    for _ in 0..presses { tab.press(key) }
+    square = tab.bounding_box(css(".square:focus"))
+    expect is_inside(square, frame) and not square.overlaps(card)
+    expect tab.bounding_boxes(css(".cursor")).has(square)
+  }
+
+  expect tab.is_focused(css("#cell-A1"))
 }
