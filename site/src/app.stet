@@ -1,5 +1,6 @@
 // Turns at the Water: a game about sharing one spring.
 import icons { Icon }
+import page
 import extra/zoomable { Zoom, Zoomable }
 import widgets/shortcuts
 import widgets/toasts
@@ -55,11 +56,23 @@ view Stage() {
 
   var zoom_before_lift = Zoom()
 
+  // A click gives a square the focus too, but doesn't make it :focus-visible.
+  fn follow_the_keys() {
+    square = page.rect(".square:focus-visible") else return
+    map = page.rect(".scene") else panic("the square isn't on a map")
+    @zoom = Zoom(
+      scale: @zoom.scale,
+      x: (square.x + square.width / 2.0 - map.x) / map.width,
+      y: (square.y + square.height / 2.0 - map.y) / map.height,
+    )
+  }
+
   // Zoomable zooms in as a double tap lifts. Here that plants two palms, so no lift moves the map.
   // An element that heard both the press and the moves would take the pointer from Zoomable.
   <div
     class="stage"
     class.zoomed={@zoom.scale > 1.0}
+    on.focusin={if @zoom.scale > 1.0 { follow_the_keys() }}
     on.pointermove={@zoom_before_lift = @zoom}
     on.pointerup={@zoom = @zoom_before_lift}
   >

@@ -1,6 +1,6 @@
 // Moving round the map, and seeing the square that's to be built on. These all need Chromium.
 import test_tabs { BoundingBox, BrowserTab, css, open_tab, wait }
-import ./helpers { open_on_phone, use }
+import ./helpers { about, open_on_phone, use }
 
 with test_tabs
 
@@ -106,4 +106,16 @@ test "wherever the keys go, the square is marked and in plain sight, at any zoom
   }
 
   expect tab.is_focused(css("#cell-A1"))
+}
+
+test "a click on a zoomed map builds there and doesn't move the map, even after the keys have" {
+  set_time_limit(120s)
+  tab = open_tab("/")
+  use(tab, "house", "")
+  tab.click("Zoom in")
+  tab.press_in(css("#cell-G7"), "right")
+  before = tab.bounding_box(css("#cell-F7"))
+  tab.click(css("#cell-F7"))
+  expect about(tab, "F7").starts_with("F7: The Chaoui house.")
+  expect tab.bounding_boxes(css("#cell-F7, .cursor")) == [before, before]
 }

@@ -24,6 +24,7 @@ pub view Squares() {
     if next.is_on_map() { Window.focus("cell-{next.name()}") }
   }
 
+  // The keys slide a zoomed map under a resting mouse, so only a mouse that moves is pointing.
   <g on.keydown={step(event)} on.pointerleave={hand.point_at(none)}>
     for cell in all_cells key cell {
       <rect
@@ -37,7 +38,7 @@ pub view Squares() {
         role="button"
         tabindex={if cell == @tab_stop { 0 } else { -1 }}
         aria-label="{cell.name()}: {words.place(game.oasis.layout, game.forecast, cell)}"
-        on.pointerenter={hand.point_at(cell)}
+        on.pointermove={hand.point_at(cell)}
         on.focus={
           @tab_stop = cell
           hand.point_at(cell)
@@ -48,18 +49,21 @@ pub view Squares() {
         on.keydown.space.prevent={hand.use_on(cell)}
       />
     }
-    if hand.pointed is some(cell) {
-      <rect
-        class="cursor"
-        transform={lying_at(cell)}
-        x="-50"
-        y="-50"
-        width="100"
-        height="100"
-        rx="10"
-      />
-    }
+    if hand.pointed is some(cell) { <Cursor cell={cell} kind="pointed"/> }
+    <Cursor cell={@tab_stop} kind="keyboard"/>
   </g>
+}
+
+view Cursor(cell: Cell, kind: Literal) {
+  <rect
+    class="cursor cursor-{kind}"
+    transform={lying_at(cell)}
+    x="-50"
+    y="-50"
+    width="100"
+    height="100"
+    rx="10"
+  />
 }
 
 // Marks the cells that suit the tool in hand.
