@@ -1,6 +1,7 @@
 // Moving round the map, and seeing the square that's to be built on. These all need Chromium.
 import test_tabs { BoundingBox, BrowserTab, css, open_tab, wait }
-import ./helpers { about, open_on_phone, use }
+import ./helpers { about, open_game, open_on_phone, use }
+import ./rules/plans { thirsty_oasis }
 
 with test_tabs
 
@@ -118,4 +119,11 @@ test "a click on a zoomed map builds there and doesn't move the map, even after 
   tab.click(css("#cell-F7"))
   expect about(tab, "F7").starts_with("F7: The Chaoui house.")
   expect tab.bounding_boxes(css("#cell-F7, .cursor")) == [before, before]
+}
+
+test "the goal doesn't cover the camp on a small laptop" {
+  set_time_limit(120s)
+  tab = open_game(thirsty_oasis())
+  tab.resize(1093, 500)  // This is a screen of 1366 by 768, scaled to 125%.
+  expect not tab.bounding_box(css("#cell-F2")).overlaps(tab.bounding_box(css(".goal")))
 }
