@@ -1,7 +1,9 @@
 // Moving round the map, and seeing the square that's to be built on. These all need Chromium.
 import test_tabs { BoundingBox, BrowserTab, css, open_tab, wait }
 import ./helpers { about, open_game, open_on_phone, use }
-import ./rules/plans { thirsty_oasis }
+import ./rules/cell { all_cells }
+import ./rules/land { Land }
+import ./rules/plans { great_oasis, thirsty_oasis }
 
 with test_tabs
 
@@ -126,4 +128,24 @@ test "the goal doesn't cover the camp on a small laptop" {
   tab = open_game(thirsty_oasis())
   tab.resize(1093, 500)  // This is a screen of 1366 by 768, scaled to 125%.
   expect not tab.bounding_box(css("#cell-F2")).overlaps(tab.bounding_box(css(".goal")))
+}
+
+// The Crossing has squares to build on nearest the top of the map, and this goal's card is tallest.
+test "in any window, the goal leaves the middle of every square free to click" {
+  set_time_limit(240s)
+  var oasis = great_oasis(:crossing)
+  while oasis.goals_met < 4 { oasis = oasis.tomorrow() }
+  expect oasis.goal()?.title == "A village"
+  tab = open_game(oasis)
+  for width in [800, 993, 1024, 1093, 1180, 1279, 1280, 1366, 1440, 1920] {
+    for height in [450, 500, 559, 560, 600, 640, 687, 688, 720, 900] {
+      tab.resize(width, height)
+      card = tab.bounding_box(css(".goal"))
+      for at, square in tab.bounding_boxes(css(".square")) {
+        if Land.crossing.ground(all_cells[at]) == :rock { continue }
+        (x, y) = (square.x + square.width / 2.0, square.y + square.height / 2.0)
+        expect not is_inside(BoundingBox { x, y, width: 0.0, height: 0.0 }, card)
+      }
+    }
+  }
 }
