@@ -29,6 +29,11 @@ header p { display: flex; gap: 0.5rem; margin: 0; font-weight: 600; }
   .game:has(.zoomed) h1 { position: absolute; opacity: 0; }
 }
 
+/* A short window has too little sky for the goal, which goes above the board. */
+@media (62rem < width < 80rem) and (height < 45rem), (62rem < width < 90rem) and (height < 35rem) {
+  .game { grid-template: "stage goal" auto "stage side" minmax(0, 1fr) "tools side" auto / minmax(0, 1fr) 24rem; }
+}
+
 /* On a narrow screen the parts go in one column, and the page scrolls. */
 @media (max-width: 62rem) {
   .game {

@@ -138,7 +138,7 @@ test "in any window, the goal leaves the middle of every square free to click" {
   expect oasis.goal()?.title == "A village"
   tab = open_game(oasis)
   for width in [800, 993, 1024, 1093, 1180, 1279, 1280, 1366, 1440, 1920] {
-    for height in [450, 500, 559, 560, 600, 640, 687, 688, 720, 900] {
+    for height in [450, 500, 559, 560, 600, 640, 688, 719, 720, 900] {
       tab.resize(width, height)
       card = tab.bounding_box(css(".goal"))
       for at, square in tab.bounding_boxes(css(".square")) {

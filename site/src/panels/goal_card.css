@@ -20,6 +20,10 @@ p { margin: 0; }
 label { gap: 0.15rem; font-size: 0.8rem; font-weight: 600; }
 progress { width: 100%; }
 
+@media (62rem < width < 80rem) and (height < 45rem), (62rem < width < 90rem) and (height < 35rem) {
+  .goal { grid-area: goal; width: 100%; margin: 0; border-radius: 0; box-shadow: 0 0 0 1px var(--rule); }
+}
+
 @media (max-width: 62rem) {
   .goal { grid-area: goal; place-self: stretch; width: auto; margin: 0 1rem; background: #fffaf0; }
 }
