@@ -34,6 +34,12 @@ test "the day brings in the harvest that was promised, once, and waits at dawn" 
   expect text(tab, "#doing") == "Today's round will water 3 plots and bring in 15 baskets."
 }
 
+test "the last plot of the round shows its harvest too" {
+  tab = opened_for(11.75s)
+  expect text(tab, "#day, #clock") == "Day 1 | 05:30"
+  expect text(tab, ".gain") == "+4 | +8 | +3"
+}
+
 test "a pause holds the shadow" {
   tab = opened_for(2s)
   tab.click("Pause")
