@@ -1,5 +1,7 @@
 import test_tabs { BrowserTab, css, open_tab, wait }
-import ./helpers { text, use }
+import ./helpers { open_game, text, use }
+import ./rules/oasis { Oasis }
+import ./rules/plans { great_oasis, thirsty_oasis }
 
 with test_tabs
 
@@ -38,6 +40,17 @@ test "the last plot of the round shows its harvest too" {
   tab = opened_for(11.75s)
   expect text(tab, "#day, #clock") == "Day 1 | 05:30"
   expect text(tab, ".gain") == "+4 | +8 | +3"
+}
+
+test "the signs that a round puts up add up to its harvest" {
+  set_time_limit(120s)
+  oasis = each(Oasis(:crossing), great_oasis(:gorge), thirsty_oasis())
+  tab = open_game(oasis)
+  tab.set_frame_rate(4)
+  tab.click("Open the spring")
+  wait(11.75s)
+  shown = tab.texts(css(".gain")).map(sign => sign.to_int() else panic("a sign isn't a number"))
+  expect shown.sum() == oasis.forecast().harvest()
 }
 
 test "a pause holds the shadow" {
