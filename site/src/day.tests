@@ -21,13 +21,14 @@ test "the shadow, the words and the water all follow the same turn" {
   expect text(tab, "#doing") == "Watering the Bakkar roses at C5, until 11:57."
   expect tab.attribute(css("#stream"), "d") == "M250.0 250.0L350.0 250.0L350.0 350.0L350.0 450.0"
   expect tab.count(css("#night")) == 0 and tab.count(css(".furrows")) == 1
+  expect text(tab, ".gain") == "+3"
 
   wait(8s)
   expect text(tab, "#clock") == "02:00"
   expect tab.attribute(css("#shadow"), "transform") == "rotate(60.0)"
   expect tab.attribute(css("#stream"), "d")
     == "M250.0 250.0L350.0 250.0L350.0 350.0L450.0 350.0L550.0 350.0"
-  expect tab.count(css("#night")) == 1 and text(tab, ".gain") == "+8 | +3"
+  expect tab.count(css("#night")) == 1 and text(tab, ".gain") == "+4 | +8 | +3"
 }
 
 test "the day brings in the harvest that was promised, once, and waits at dawn" {

@@ -22,11 +22,12 @@ pub view Keeper() {
   </g>
 }
 
+// A harvest shows as its turn begins, since the last turn only ends when the signs are cleared.
 pub view Sign(garden: Garden) {
   <g transform={standing_at(garden.plot.cell)}>
     match garden.turn {
       none => <Drop kind="waiting"/>
-      some(turn) if turn.end() <= day.done_until => <text class="gain" y="-14">
+      some(turn) if turn.start <= day.done_until => <text class="gain" y="-14">
         "+{garden.baskets()}"
       </text>
       else => if garden.is_owed { <Drop kind="owed"/> }
