@@ -173,6 +173,30 @@ pub fn Layout.after(self, work: Work, cell: Cell) -> Layout {
       and every plot in result.plots { plot.cell == cell or @plots.has(plot) }
   }
 
+  // So it does the houses, the channels with their routes, the spring and the land.
+  claim if succeeds {
+    (every house in @houses { house.cell == cell or result.houses.has(house) })
+      and every house in result.houses { house.cell == cell or @houses.has(house) }
+  }
+
+  claim if succeeds {
+    (every it in @network.channels { it.cell == cell or result.network.channels.has(it) })
+      and every it in result.network.channels { it.cell == cell or @network.channels.has(it) }
+  }
+
+  claim if succeeds {
+    result.land == @land and result.network.spring == @network.spring
+  }
+
+  // A plot that stays keeps its family and its palms, whatever is sown or planted in it.
+  claim if succeeds {
+    every was in @plots {
+      every plot in result.plots {
+        if plot.cell == was.cell { plot.family == was.family and plot.palms >= was.palms }
+      }
+    }
+  }
+
   if @land.ground(cell) == :rock { fail Obstacle.rock }
   var next = copy self
   match work {

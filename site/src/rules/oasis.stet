@@ -36,10 +36,14 @@ pub type Oasis {
   // And there's nothing else on it.
   claim every request in @rota.served + @rota.waiting { is_genuine(@layout, request) }
 
-// The request is for one of the layout's plots, and through a channel beside it.
+// The request is for one of the layout's plots, through the channel beside it that has the shortest
+// route. What the rota counts as room depends on that choice.
 spec fn is_genuine(layout: Layout, request: Request) -> Bool {
   layout.network.channels.has(request.gate)
     and request.gate.cell.touches(request.plot)
+    and (every channel in layout.network.channels {
+      if channel.cell.touches(request.plot) { request.gate.route.size <= channel.route.size }
+    })
     and any plot in layout.plots { plot.cell == request.plot }
 }
 

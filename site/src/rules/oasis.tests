@@ -36,6 +36,13 @@ test "a longer branch takes time from every family" {
   expect far.shares[1].minutes < near.shares[1].minutes
 }
 
+test "a plot draws by the shortest route, even when a longer one has to fill anyway" {
+  // The roses at C5 leave D5, which the melons still need, for the new channel beside the spring.
+  today = Oasis(:cliff).with_each(:dig, "C4").forecast()
+  expect today.garden_at(at("C5"))?.turn?.job.channel.cell == at("C4")
+  expect today.filling_minutes() == 7 * 15
+}
+
 test "work has to be paid for, down to the last basket" {
   spent = Oasis(:cliff).with_each(:sow(:melons), "E3").with_each(:sow(:roses), "G4")
   expect spent.baskets == 0
