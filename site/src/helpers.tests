@@ -1,5 +1,5 @@
 import json
-import test_tabs { BrowserTab, css, open_blank_tab, open_tab }
+import test_tabs { BrowserTab, css, open_blank_tab, open_tab, wait }
 import ./rules/oasis { Oasis }
 
 // Picks up a tool, and presses Enter on each of the named cells. A click on the map would need
@@ -18,6 +18,20 @@ pub fn about(tab: BrowserTab, cell: Str) -> Text {
 pub fn pass_day(tab: BrowserTab) {
   tab.click("Open the spring")
   tab.click("Skip to dawn")
+}
+
+pub type Step = sow | clear | undo | open_or_pause | skip | wait_a_day | found
+
+pub fn take_step(tab: BrowserTab, step: Step) {
+  match step {
+    :sow => use(tab, "barley", "E3")
+    :clear => use(tab, "clear", "C6")
+    :undo => tab.press("z")
+    :open_or_pause => tab.press("p")
+    :skip => tab.press("s")
+    :wait_a_day => wait(13s)
+    :found => for button in ["New oasis", "Begin"] { tab.click(button) }
+  }
 }
 
 pub fn open_game(oasis: Oasis) -> BrowserTab {

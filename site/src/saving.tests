@@ -1,6 +1,6 @@
 import json
-import test_tabs { BrowserTab, css, open_tab, wait }
-import ./helpers { about, open_game, pass_day, text, use }
+import test_tabs { css, open_tab, wait }
+import ./helpers { Step, about, open_game, pass_day, take_step, text, use }
 import ./rules/oasis { Oasis }
 import ./rules/plans { thirsty_oasis }
 
@@ -80,20 +80,6 @@ test "a round that slept through another tab's play harvests nothing, and meets 
   tab.click("Skip to dawn")
   expect text(tab, "#day, #baskets, #clock") == "Day 40 | 284 baskets | 06:00"
   expect text(tab, ".toast") == "That wasn't done, since the oasis has changed in another tab. ×"
-}
-
-type Step = sow | clear | undo | open_or_pause | skip | wait_a_day | found
-
-fn take_step(tab: BrowserTab, step: Step) {
-  match step {
-    :sow => use(tab, "barley", "E3")
-    :clear => use(tab, "clear", "C6")
-    :undo => tab.press("z")
-    :open_or_pause => tab.press("p")
-    :skip => tab.press("s")
-    :wait_a_day => wait(13s)
-    :found => for button in ["New oasis", "Begin"] { tab.click(button) }
-  }
 }
 
 test "nothing that a tab does can change a saved game that it hasn't shown" {
