@@ -1,6 +1,6 @@
 .game {
   display: grid;
-  grid-template: "stage side" minmax(0, 1fr) "tools side" auto / minmax(0, 1fr) 24rem;
+  grid-template: "stage notice" auto "stage side" minmax(0, 1fr) "tools side" auto / minmax(0, 1fr) 24rem;
   height: 100dvh;
   background: var(--paper);
   color: var(--ink);
@@ -31,13 +31,13 @@ header p { display: flex; gap: 0.5rem; margin: 0; font-weight: 600; }
 
 /* A short window has too little sky for the goal, which goes above the board. */
 @media (62rem < width < 80rem) and (height < 45rem), (62rem < width < 90rem) and (height < 35rem) {
-  .game { grid-template: "stage goal" auto "stage side" minmax(0, 1fr) "tools side" auto / minmax(0, 1fr) 24rem; }
+  .game { grid-template: "stage notice" auto "stage goal" auto "stage side" minmax(0, 1fr) "tools side" auto / minmax(0, 1fr) 24rem; }
 }
 
 /* On a narrow screen the parts go in one column, and the page scrolls. */
 @media (max-width: 62rem) {
   .game {
-    grid-template: "heading" "stage" min(88vw, 56dvh) "tools" "goal" "side" / minmax(0, 1fr);
+    grid-template: "notice" "heading" "stage" min(88vw, 56dvh) "tools" "goal" "side" / minmax(0, 1fr);
     height: auto;
     min-height: 100dvh;
   }

@@ -8,7 +8,9 @@ import widgets/tooltips
 import ./day
 import ./game
 import ./keys
+import ./lost_save
 import ./panels/goal_card { GoalCard }
+import ./panels/lost_save_notice { LostSaveNotice }
 import ./panels/side { Side }
 import ./panels/toolbar { Toolbar }
 import ./scene/light
@@ -21,6 +23,9 @@ claim never uses Storage.set except [game.save]
 // Nor does one cut a round short to get at the oasis.
 claim never uses day.rewind except [game.start_at_dawn]
 
+// Nor does one save without first looking for a save that can't be read.
+claim before Storage.set { lost_save.look called }
+
 view Page() {
   var listener = shortcuts.Listener()
 
@@ -28,6 +33,7 @@ view Page() {
     class="game light"
     on.keydown={if @listener.press(event, keys.commands) is some(order) { keys.obey(order) }}
   >
+    <LostSaveNotice/>
     <header>
       <h1 class.moonlit={light.darkness > 0.5}>"Turns at the Water"</h1>
       <p>

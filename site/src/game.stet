@@ -3,16 +3,20 @@ import storage
 import extra/undo
 import widgets/toasts
 import ./day
+import ./lost_save
 import ./rules/cell { Cell }
 import ./rules/land { Land }
 import ./rules/layout { Work }
 import ./rules/oasis { Oasis }
 import ./words
 
-live slot = storage.slot("oasis", Oasis(:cliff), on.outside_change: start_at_dawn())
+pub const save_key = "oasis"
+
+live slot = storage.slot(save_key, Oasis(:cliff), on.outside_change: start_at_dawn())
 var history = undo.History<Oasis>.new(max_steps: 100)
 
 pub live oasis = @slot.value
+pub live is_new_camp = @slot.found is none
 pub live forecast = @oasis.forecast()
 pub live can_undo = @history.can_undo()
 
@@ -49,6 +53,8 @@ pub fn found(land: Land) {
 fn save(next: Oasis) -> Bool {
   proved require day.phase == :dawn
 
+  // A sleeping tab can miss a damaged save too, which this is about to replace.
+  lost_save.look()
   shown = copy @oasis
   is_saved = @slot.change(saved => {
     if saved != shown { return false }
@@ -56,6 +62,8 @@ fn save(next: Oasis) -> Bool {
     true
   })
 
+  // That save has gone, so the same text would be news if it came again.
+  lost_save.look()
   if not is_saved { toasts.show(words.changed_elsewhere, kind: :warning) }
   is_saved
 }

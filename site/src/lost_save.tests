@@ -1,12 +1,14 @@
 // What the player is told of a save that can't be read.
 import json
-import test_tabs { BrowserTab, open_tab }
-import ./helpers { Step, pass_day, take_step, text, use }
+import test_tabs { BrowserTab, css, open_blank_tab, open_tab }
+import ./helpers { Step, open_game, open_on_phone, pass_day, take_step, text, use }
 import ./rules/oasis { Oasis }
+import ./rules/plans { thirsty_oasis }
 
 with test_tabs
 
 const notice = "Your saved oasis couldn't be read, so this is a new camp."
+const kept_notice = "Your saved oasis couldn't be read, so this tab kept the one that it had open."
 
 fn reload_with(tab: BrowserTab, save: Str) {
   tab.store(:local, "oasis", save, is_heard: false)
@@ -63,41 +65,44 @@ type Arrival = before_loading | from_another_tab | while_asleep
 
 test "however a damaged save arrives, no step replaces it without offering its text" {
   set_time_limit(240s)
-  tab = open_tab("/")
   (past, arrival) = (Past.all[each(0..Past.all.size)], Arrival.all[each(0..Arrival.all.size)])
-  for step in [Step.sow, :clear, :undo, :skip, :found] {
-    tab.store(:local, "oasis", none)
-    tab.reload()
-    damaged = "damaged before {step.name}"
-    match past {
-      :untouched => {}
-      :in_a_round => tab.press("p")
-      :with_work_to_undo => use(tab, "barley", "G4")
-      :told_of_another => reload_with(tab, "an earlier one")
-      :told_of_the_same => {
-        reload_with(tab, damaged)
-        tab.click("Close the notice")
-        use(tab, "barley", "G4")
-      }
-    }
+  tab = open_blank_tab()
+  if past == :told_of_another { tab.store(:local, "oasis", "an earlier one") }
+  if past == :told_of_the_same { tab.store(:local, "oasis", "damaged") }
+  tab.visit("/")
+  if past == :in_a_round { tab.press("p") }
+  if past == :told_of_the_same { tab.click("Close the notice") }
+  has_played = past is :with_work_to_undo | :told_of_the_same
+  if has_played { use(tab, "barley", "G4") }
 
-    tab.store(:local, "oasis", damaged, is_heard: arrival == :from_another_tab)
-    if arrival == :before_loading { tab.reload() }
-    if arrival != :while_asleep { expect tab.is_visible(notice) }
-    baskets = text(tab, "#baskets")
-    take_step(tab, step)
+  tab.store(:local, "oasis", "damaged", is_heard: arrival == :from_another_tab)
+  if arrival == :before_loading { tab.reload() }
+  is_kept = has_played and arrival != :before_loading
+  words = if is_kept { kept_notice } else { notice }
+  expect text(tab, "#baskets") == if is_kept { "30 baskets" } else { "40 baskets" }
+  expect arrival == :while_asleep or tab.is_visible(words)
 
-    // A tab that slept has to speak up as soon as it replaces the save, or the game that it shows.
-    if tab.stored(:local, "oasis") != damaged or text(tab, "#baskets") != baskets {
-      expect tab.is_visible(notice)
-    }
-
-    for _ in 0..2 { take_step(tab, :found) }
-    expect tab.stored(:local, "oasis") != damaged and download(tab) == damaged
+  // A tab that slept has to speak up as soon as it replaces the save, and ending a day always does.
+  take_step(tab, each(Step.sow, Step.clear, Step.undo, Step.skip, Step.found))
+  if tab.stored(:local, "oasis") == "damaged" {
+    for key in ["p", "s"] { tab.press(key) }
   }
+
+  expect tab.stored(:local, "oasis") != "damaged"
+  expect tab.is_visible(words) and download(tab) == "damaged"
+}
+
+test "a tab that has a game open doesn't give it up for a damaged save" {
+  tab = open_game(thirsty_oasis())
+  tab.store(:local, "oasis", "first", is_heard: each(false, true))
+  pass_day(tab)
+  expect tab.is_visible(kept_notice) and download(tab) == "first"
+  tab.reload()
+  expect text(tab, "#day") == "Day 41"
 }
 
 test "whatever the damage, the download has just that text" {
+  set_time_limit(120s)
   save = json.encode(Oasis(:cliff).tomorrow())
   tab = open_tab("/")
   for damaged in [
@@ -127,7 +132,7 @@ test "a closed notice stays closed, unless a reload finds the damaged save still
   tab.click("Close the notice")
   tab.set_storage_full(each(false, true))
   for _ in 0..2 { pass_day(tab) }
-  expect text(tab, "#day") == "Day 3" and not tab.is_visible(notice)
+  expect text(tab, "#day") == "Day 3" and not tab.is_visible("Download the old save")
 }
 
 test "each of two tabs keeps its notice while the other plays" {
@@ -138,4 +143,39 @@ test "each of two tabs keeps its notice while the other plays" {
   expect download(second) == "first"
   second.click("Close the notice")
   expect text(first, "#day") == "Day 2" and download(first) == "first"
+}
+
+test "the notice works by keyboard, and so does the game before and after it's closed" {
+  set_time_limit(120s)
+  tab = open_tab("/")
+  reload_with(tab, "first")
+  for key in ["p", "s", "tab", "enter"] { tab.press(key) }
+  expect tab.downloads().map(file => file.text()) == ["first"] and tab.is_visible(notice)
+  for key in ["tab", "enter", "p", "s"] { tab.press(key) }
+  expect text(tab, "#day") == "Day 3" and not tab.is_visible(notice)
+}
+
+test "on a phone the notice comes into view, and it and the map both take a tap" {
+  set_time_limit(120s)
+  tab = open_on_phone()
+  for button in ["How to play", "Back to the oasis"] { tab.tap(button) }
+  expect tab.bounding_box(css("h1")).y < 0.0
+  tab.store(:local, "oasis", "first")
+  expect tab.bounding_box(css(".lost-save")).y >= 0.0
+    and not tab.overflows_horizontally(css("html"))
+  for target in [css("#cell-E6"), "Download the old save", "Close the notice"] { tab.tap(target) }
+  expect text(tab, "#baskets") == "30 baskets" and not tab.is_visible(notice)
+  expect tab.downloads().map(file => file.text()) == ["first"]
+}
+
+test "in any window, the notice covers no other part of the game" {
+  set_time_limit(120s)
+  tab = open_tab("/")
+  reload_with(tab, "first")
+  for (width, height) in [(320, 568), (800, 450), (993, 450), (1093, 500), (1280, 800)] {
+    tab.resize(width, height)
+    box = tab.bounding_box(css(".lost-save"))
+    parts = tab.bounding_boxes(css("header, .stage, .goal, .toolbar, aside"))
+    expect parts.size == 5 and not parts.any(part => part.overlaps(box))
+  }
 }

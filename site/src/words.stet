@@ -58,6 +58,10 @@ pub fn doing(forecast: Forecast, now: Turn?) -> Text {
 
 pub const round_has_begun = "The round has begun. Work starts again at dawn."
 pub const changed_elsewhere = "That wasn't done, since the oasis has changed in another tab."
+pub const new_camp = "Your saved oasis couldn't be read, so this is a new camp."
+
+pub const oasis_kept =
+  "Your saved oasis couldn't be read, so this tab kept the one that it had open."
 
 pub fn refusal(reason: Refusal) -> Text {
   match reason {
