@@ -1,6 +1,6 @@
 import ./goal { Measure }
 import ./helpers { at, names }
-import ./plans { great_oasis }
+import ./plans { crowded_oasis, great_oasis }
 import ./rota { minutes_needed }
 
 fn Oasis.with_each(self, work: Work, cells: Str) -> Oasis {
@@ -92,6 +92,15 @@ test "a plot is refused if it would leave another dry for two days" {
     overgrown().with_each(:dig, "H4 H5 H6 H7 H8 H9 H10 H11").with_each(:raise_house, "J7 J10 F10")
   full = sprawl.with_each(:sow(:melons), "I7 I8 I9 I10 I11")
   expect full.with_each(:sow(:melons), "G11") fails Refusal.too_little_water
+}
+
+test "the keeper tries one order, and may refuse work that another would allow" {
+  expect crowded_oasis().after(:sow(:melons), at("H6")) fails Refusal.too_little_water
+  layout = crowded_oasis().layout.after(:sow(:melons), at("H6"))
+  today = "F3 C6 G4 G8 F6 G6 H7 H6".words().list().map(name => at(name))
+  expect minutes_needed(layout.network, requests(layout).filter(it => today.has(it.plot))) == 1355
+  expect minutes_needed(layout.network, requests(layout).filter(it => not today.has(it.plot)))
+    == 1414
 }
 
 test "a goal is rewarded at the next dawn, and just once" {

@@ -1,6 +1,8 @@
 // Finished oases, which tests build by ordinary play. In a plan, + is a channel, H is a house, and
 // b, r and m are plots of barley, roses and melons, each under two palms.
+import json
 import ./cell { Cell, all_cells }
+import ./helpers { at }
 import ./land { Land }
 import ./layout { Work }
 import ./oasis { Oasis }
@@ -93,4 +95,33 @@ pub fn strained(take oasis: Oasis) -> Oasis {
   }
 
   oasis.tomorrow()
+}
+
+// A camp with 1,000 baskets, after moves such as "dE3 mF5 n". A crop is sown by its initial, d
+// digs, p plants a palm, h builds a house and n passes a day.
+pub fn after_moves(land: Land, moves: Str) -> Oasis {
+  rich = json.encode(Oasis(land)).replace(`"baskets":40`, `"baskets":1000`)
+  var oasis = json.try_decode<Oasis>(rich) else panic("the camp doesn't open")
+  for move in moves.words() {
+    oasis = match move[0] {
+      'n' => oasis.tomorrow()
+      'd' => oasis.after(:dig, at(move[1..]))
+      'p' => oasis.after(:plant_palm, at(move[1..]))
+      'h' => oasis.after(:raise_house, at(move[1..]))
+      else => {
+        crop = Crop.all.first_where(it => it.name[0] == move[0]) else panic("there's no such move")
+        oasis.after(:sow(crop), at(move[1..]))
+      }
+    }
+  }
+
+  oasis
+}
+
+// Melons at H6 are refused, though two days would do in another order.
+pub fn crowded_oasis() -> Oasis {
+  after_moves(
+    :cliff,
+    "mC4 mD2 mE6 dD7 mG4 mE3 dF5 hB5 mE5 mC7 dE7 hH9 dF7 dG7 mG8 hF8 mE8 mF6 mD8 mG6 dG5 dH5 mH7",
+  )
 }
