@@ -1,7 +1,12 @@
 // What the player is told when work is refused for want of water.
 import test_tabs { css, open_tab }
 import ./helpers { open_game, text, use }
-import ./rules/plans { crowded_oasis }
+import ./rules/cell { Cell, all_cells }
+import ./rules/land { Land }
+import ./rules/layout { Work }
+import ./rules/oasis { Oasis }
+import ./rules/plans { crowded_oasis, days_at_the_brink }
+import ./words
 
 const no_room = "The keeper can't find room for every plot in today's and tomorrow's rounds. Save water elsewhere first."
 
@@ -19,4 +24,25 @@ test "the help says that the keeper tries just one order" with test_tabs {
     css("dialog"),
     "The keeper goes down the line once, and may refuse work that a different order would have allowed.",
   )
+}
+
+fn tight_oases() -> List<Oasis> {
+  Land.all.flat_map(land => [u64(1), 2, 3].flat_map(seed => days_at_the_brink(land, seed)))
+}
+
+// What the player is told, if the work is refused although nothing but water stands in its way.
+fn want_of_water(oasis: Oasis, work: Work, cell: Cell) -> Text? {
+  if not oasis.layout.allows(work, cell) or oasis.price(work) > oasis.baskets { return none }
+  _ = oasis.after(work, cell) catch refusal { return words.refusal(refusal) }
+  none
+}
+
+test "whatever is dug or sown at the brink, a refusal says only that no room was found" {
+  set_time_limit(120s)
+  oases = tight_oases()
+  for work in [Work.dig, :sow(:barley), :sow(:roses), :sow(:melons)] {
+    said = oases.flat_map(oasis => all_cells.filter_map(cell => want_of_water(oasis, work, cell)))
+    expect said.size > 0
+    for sentence in said { expect sentence == no_room }
+  }
 }

@@ -1,12 +1,14 @@
 // Finished oases, which tests build by ordinary play. In a plan, + is a channel, H is a house, and
 // b, r and m are plots of barley, roses and melons, each under two palms.
 import json
+import random
 import ./cell { Cell, all_cells }
 import ./helpers { at }
 import ./land { Land }
 import ./layout { Work }
 import ./oasis { Oasis }
 import ./plot { Crop }
+import ./rota { minutes_needed }
 
 const cliff_plan = """
   ####........
@@ -124,4 +126,25 @@ pub fn crowded_oasis() -> Oasis {
     :cliff,
     "mC4 mD2 mE6 dD7 mG4 mE3 dF5 hB5 mE5 mC7 dE7 hH9 dF7 dG7 mG8 hF8 mE8 mF6 mD8 mG6 dG5 dH5 mH7",
   )
+}
+
+// The days of a random game on which those who wait would nearly fill tomorrow, so that a little
+// more thirst or filling may be refused.
+pub fn days_at_the_brink(land: Land, seed: u64) -> List<Oasis> {
+  works: List<Work> = [
+    :dig, :dig, :sow(:melons), :sow(:melons), :plant_palm, :raise_house, :clear,
+  ]
+  var rng = random.new(seed), oasis = after_moves(land, ""), days = List<Oasis>()
+  for _ in 0..80 {
+    for work in works {
+      cells = all_cells.filter(cell => oasis.layout.allows(work, cell))
+      if cells.is_empty() { continue }
+      oasis = oasis.after(work, cells[rng.below(cells.size)]) catch _ { continue }
+    }
+
+    if minutes_needed(oasis.rota.network, oasis.rota.waiting) > 1350 { days.push(oasis) }
+    oasis = oasis.tomorrow()
+  }
+
+  days
 }
