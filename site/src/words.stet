@@ -69,7 +69,7 @@ pub fn refusal(reason: Refusal) -> Text {
     :too_poor(price) => "That costs {price} baskets. Open the spring to bring in a harvest."
     :last_plot => "The spring needs at least one plot to run to."
     :too_little_water =>
-      "The keeper refuses: some plot would be dry for two days running. Save water elsewhere first."
+      "The keeper can't find room for every plot in today's and tomorrow's rounds. Save water elsewhere first."
   }
 }
 

@@ -27,6 +27,9 @@ pub view Help(on.close) {
           " An empty drop marks a plot that must wait, and a full one marks a plot that's owed. The keeper refuses any work that would put that promise out of reach."
         </li>
       </ol>
+      <p>
+        "The plots stand in a line for water, with those that were dry at its head. The keeper goes down the line once, and may refuse work that a different order would have allowed."
+      </p>
       <h3>"Reading the board"</h3>
       <p>
         "The sun's shadow crosses the outer band, and then the moon's crosses the inner one. Each color is a family, and the hatching is time lost to filling."
