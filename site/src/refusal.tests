@@ -1,14 +1,19 @@
 // What the player is told when work is refused for want of water.
 import test_tabs { css, open_tab }
-import ./helpers { open_game, text, use }
+import ./helpers { about, open_game, text, use }
 import ./rules/cell { Cell, all_cells }
 import ./rules/land { Land }
 import ./rules/layout { Work }
 import ./rules/oasis { Oasis }
-import ./rules/plans { crowded_oasis, days_at_the_brink }
+import ./rules/plans {
+  crowded_oasis, days_at_the_brink, oasis_in_need_of_a_short_cut, oasis_in_need_of_shade,
+}
 import ./words
 
 const no_room = "The keeper can't find room for every plot in today's and tomorrow's rounds. Save water elsewhere first."
+
+const then_no_room =
+  "The keeper then can't find room for every plot in today's and tomorrow's rounds."
 
 test "a refusal says only that the keeper can't find room" with test_tabs {
   tab = open_game(crowded_oasis())
@@ -24,6 +29,26 @@ test "the help says that the keeper tries just one order" with test_tabs {
     css("dialog"),
     "The keeper goes down the line once, and may refuse work that a different order would have allowed.",
   )
+}
+
+test "a refused clearing of a plot names the plot that it shades" with test_tabs {
+  tab = open_game(oasis_in_need_of_shade())
+  use(tab, "clear", "E7")
+  reason = "Clearing this takes shade from E8. {then_no_room}"
+  expect text(tab, ".toast") == "{reason} ×" and text(tab, "#hint").ends_with(reason)
+  expect about(tab, "E7").contains("melons")
+  use(tab, "clear", "E8")
+  expect about(tab, "E8") == "E8: Sand."
+}
+
+test "a refused clearing of a channel names the plots that draw from it" with test_tabs {
+  tab = open_game(oasis_in_need_of_a_short_cut())
+  use(tab, "clear", "")
+  reason = "Clearing this changes the route to F5 and G4. {then_no_room}"
+  tab.hover(css("#cell-F4"))
+  expect text(tab, "#hint").ends_with(reason)
+  use(tab, "clear", "F4")
+  expect text(tab, ".toast") == "{reason} ×" and about(tab, "F4").starts_with("F4: A channel")
 }
 
 fn tight_oases() -> List<Oasis> {

@@ -128,6 +128,22 @@ pub fn crowded_oasis() -> Oasis {
   )
 }
 
+// Clearing E7 is refused, since its neighbor needs the shade.
+pub fn oasis_in_need_of_shade() -> Oasis {
+  after_moves(
+    :crossing,
+    "mH7 mF9 dG5 mH5 mF4 dG4 dG8 dE6 dH8 hB2 mD6 hF2 mI6 mG3 mE7 n hI5 mI8 dD5 n dD4 dD3 dE3 dC4 n dC5 n mE4 n mD2 dE2 mB5 n n dC3 n mE1 mB4 n n n mC2",
+  )
+}
+
+// Clearing F4 is refused, since two plots would draw by longer routes.
+pub fn oasis_in_need_of_a_short_cut() -> Oasis {
+  after_moves(
+    :cliff,
+    "dE3 hB11 mF5 dD7 mF3 mG4 mE6 pC6 dC7 bC6 dE7 mC6 pG4 pF5 rC4 dF7 dB7 mB8 hK11 dF6 dG6 dA7 bF5 hA11 mA8 dH6 mD2 dH7 mF5 dG5 dI7 dF8 hI6 mJ7 pB8 hG11 dI8 dG8 dJ8 dK8 mF9 dL8 mG9 mK7 pA8 mJ9 bL9 mH5 mC4",
+  )
+}
+
 // The days of a random game on which those who wait would nearly fill tomorrow, so that a little
 // more thirst or filling may be refused.
 pub fn days_at_the_brink(land: Land, seed: u64) -> List<Oasis> {
