@@ -71,3 +71,37 @@ test "whatever is dug or sown at the brink, a refusal says only that no room was
     for sentence in said { expect sentence == no_room }
   }
 }
+
+// This goes by the map and today's gates, and not by comparing two layouts as the game does.
+fn plain_cause(oasis: Oasis, cleared: Cell) -> Text {
+  plot = oasis.layout.plot_at(cleared)
+  var names = List<Text>()
+  for column in 0..12 {
+    for row in 0..12 {
+      cell = Cell(column, row)
+      request = (oasis.rota.served + oasis.rota.waiting).first_where(it => it.plot == cell)
+      gate = request?.gate.cell else continue
+      if gate == cleared or ((plot?.palms else 0) > 0 and cell.is_beside(cleared)) {
+        names.push(cell.name())
+      }
+    }
+  }
+
+  last = names.pop() else panic("this clearing costs no plot anything")
+  listed = if names.is_empty() { last } else { "{names.join(", ")} and {last}" }
+  if plot is none { "changes the route to {listed}" } else { "takes shade from {listed}" }
+}
+
+test "whatever is cleared at the brink, a refusal names just the plots that it would cost" {
+  set_time_limit(120s)
+  var plots = 0, channels = 0
+  for oasis in tight_oases() {
+    for cell in all_cells {
+      said = want_of_water(oasis, :clear, cell) else continue
+      expect said == "Clearing this {plain_cause(oasis, cell)}. {then_no_room}"
+      if oasis.layout.network.has(cell) { channels += 1 } else { plots += 1 }
+    }
+  }
+
+  expect plots > 0 and channels > 0
+}

@@ -124,6 +124,9 @@ pub fn Oasis.after(self, work: Work, cell: Cell) -> Oasis {
     }
   }
 
+  // Nobody who's clearing is just told to save water.
+  claim if work == :clear { never fails :too_little_water }
+
   layout = @layout.after(work, cell) catch obstacle { fail Refusal.blocked(obstacle) }
   if layout.plots.is_empty() { fail Refusal.last_plot }
   price = @price(work)
