@@ -35,7 +35,7 @@ test "a refused clearing of a plot names the plot that it shades" with test_tabs
   tab = open_game(oasis_in_need_of_shade())
   use(tab, "clear", "E7")
   reason = "Clearing this takes shade from E8. {then_no_room}"
-  expect text(tab, ".toast") == "{reason} ×" and text(tab, "#hint").ends_with(reason)
+  expect text(tab, ".toast") == "{reason} ×" and text(tab, "#hint") == reason
   expect about(tab, "E7").contains("melons")
   use(tab, "clear", "E8")
   expect about(tab, "E8") == "E8: Sand."
@@ -46,7 +46,7 @@ test "a refused clearing of a channel names the plots that draw from it" with te
   use(tab, "clear", "")
   reason = "Clearing this changes the route to F5 and G4. {then_no_room}"
   tab.hover(css("#cell-F4"))
-  expect text(tab, "#hint").ends_with(reason)
+  expect text(tab, "#hint") == reason
   use(tab, "clear", "F4")
   expect text(tab, ".toast") == "{reason} ×" and about(tab, "F4").starts_with("F4: A channel")
 }

@@ -63,15 +63,28 @@ pub const new_camp = "Your saved oasis couldn't be read, so this is a new camp."
 pub const oasis_kept =
   "Your saved oasis couldn't be read, so this tab kept the one that it had open."
 
+const no_room = "can't find room for every plot in today's and tomorrow's rounds"
+
 pub fn refusal(reason: Refusal) -> Text {
   match reason {
     :blocked(cause) => obstacle(cause)
     :too_poor(price) => "That costs {price} baskets. Open the spring to bring in a harvest."
     :last_plot => "The spring needs at least one plot to run to."
-    :too_little_water =>
-      "The keeper can't find room for every plot in today's and tomorrow's rounds. Save water elsewhere first."
+    :too_little_water => "The keeper {no_room}. Save water elsewhere first."
+    :takes_shade(plots) =>
+      "Clearing this takes shade from {listed(plots)}. The keeper then {no_room}."
+    :changes_route(plots) =>
+      "Clearing this changes the route to {listed(plots)}. The keeper then {no_room}."
   }
 }
+
+fn listed(cells: [Cell]) -> Text {
+  var names = cells.map(cell => cell.name())
+  last = names.pop() else panic("there's no plot to name")
+  if names.is_empty() { last } else { "{names.join(", ")} and {last}" }
+}
+
+expect listed([Cell(3, 6), Cell(4, 7), Cell(4, 9)]) == "D7, E8 and E10"
 
 fn obstacle(cause: Obstacle) -> Text {
   match cause {

@@ -40,10 +40,10 @@ fn preview(cell: Cell) -> Text {
   if day.phase != :dawn { return here }
   work = hand.tool.work else return here
   next = game.oasis.after(work, cell) catch refusal {
-    return if refusal is :blocked(:rock | :occupied) {
-      here
-    } else {
-      "{here} {words.refusal(refusal)}"
+    return match refusal {
+      :blocked(:rock | :occupied) => here
+      :takes_shade(_) | :changes_route(_) => words.refusal(refusal)  // There's no room for both.
+      else => "{here} {words.refusal(refusal)}"
     }
   }
 

@@ -7,12 +7,23 @@ import ./land { Land }
 import ./layout { Layout, Obstacle, Work }
 import ./plot { Plot }
 import ./rota {
-  Request, Rota, come_first, has_cause_to_refuse, no_cause_to_refuse, two_days_suffice,
+  Request, Rota, come_first, has_cause_to_refuse, less_of_both_costs_less, no_cause_to_refuse,
+  two_days_suffice,
 }
 import ./round { Round }
 import ./saved { Saved, SavedLayout }
 
-pub type Refusal = blocked(Obstacle) | too_poor(price: Int) | last_plot | too_little_water
+part proofs/oasis
+
+// The last two are for a clearing that would leave too little water, and list the plots that it
+// costs.
+pub type Refusal =
+  | blocked(Obstacle)
+  | too_poor(price: Int)
+  | last_plot
+  | too_little_water
+  | takes_shade(plots: List<Cell>)
+  | changes_route(plots: List<Cell>)
 
 // Days and baskets are counted this far, which is more than any game reaches. A save with more is
 // damaged, and the counts stop here so that every game which opens can be saved again.
@@ -37,9 +48,10 @@ pub type Oasis {
   claim every request in @rota.served + @rota.waiting { is_genuine(@layout, request) }
 
 // The request is for one of the layout's plots, through the channel beside it that has the shortest
-// route. What the rota counts as room depends on that choice.
+// route. What the rota counts as room depends on that choice, and so on how a tie is broken.
 spec fn is_genuine(layout: Layout, request: Request) -> Bool {
   layout.network.channels.has(request.gate)
+    and layout.network.channel_beside(request.plot) == request.gate
     and request.gate.cell.touches(request.plot)
     and (every channel in layout.network.channels {
       if channel.cell.touches(request.plot) { request.gate.route.size <= channel.route.size }
@@ -127,14 +139,79 @@ pub fn Oasis.after(self, work: Work, cell: Cell) -> Oasis {
   // Nobody who's clearing is just told to save water.
   claim if work == :clear { never fails :too_little_water }
 
+  // They're told of at least one plot, of every plot that it would cost, and truly what each loses.
+  claim if fails :takes_shade(named) {
+    work == :clear
+      and named.size > 0
+      and @layout.after(work, cell) returns next
+      and are_the_worse_off(named, @layout, next)
+      and every plot in next.plots { named.has(plot.cell) == loses_shade(plot, @layout, next) }
+  }
+
+  claim if fails :changes_route(named) {
+    work == :clear
+      and named.size > 0
+      and @layout.after(work, cell) returns next
+      and are_the_worse_off(named, @layout, next)
+      and every plot in next.plots { named.has(plot.cell) == changes_channel(plot, @layout, next) }
+  }
+
   layout = @layout.after(work, cell) catch obstacle { fail Refusal.blocked(obstacle) }
   if layout.plots.is_empty() { fail Refusal.last_plot }
   price = @price(work)
   if price > @baskets { fail Refusal.too_poor(price) }
   line = @line()
   prove line[..today.size] == today
-  rota = arrange(layout, line, @owed()) else fail Refusal.too_little_water
+  proof if work == :clear and worse_off(@layout, layout).is_empty() {
+    harmless_clearing_fits(self, cell, layout)
+  }
+
+  rota = arrange(layout, line, @owed()) else fail want_of_water(work, cell, @layout, layout)
   Oasis { ..self, layout, rota, baskets: @baskets - price }
+}
+
+fn want_of_water(work: Work, cell: Cell, was: Layout, now: Layout) -> Refusal {
+  if work != :clear { return :too_little_water }
+  plots = worse_off(was, now)
+  if was.plot_at(cell) is none { :changes_route(plots) } else { :takes_shade(plots) }
+}
+
+fn worse_off(was: Layout, now: Layout) -> List<Cell> {
+  claim are_the_worse_off(result, was, now)
+
+  cells = now.plots
+    .filter(
+      plot => now.shade(plot) < was.shade(plot)
+        or now.network.channel_beside(plot.cell)?.cell
+          != was.network.channel_beside(plot.cell)?.cell
+    )
+    .map(plot => plot.cell)
+  prove cells.all_distinct(cell => cell)
+  prove every plot in now.plots { cells.has(plot.cell) == is_worse_off(plot, was, now) }
+  cells.sorted_by(cell => (cell.column, cell.row))
+}
+
+// These are just the plots that lose shade or change their channel, by column and then by row.
+spec fn are_the_worse_off(cells: [Cell], was: Layout, now: Layout) -> Bool {
+  (every plot in now.plots { cells.has(plot.cell) == is_worse_off(plot, was, now) })
+    and (every cell in cells {
+      any plot in now.plots { plot.cell == cell }
+    })
+    and every at in 1..cells.size {
+      (cells[at - 1].column, cells[at - 1].row) < (cells[at].column, cells[at].row)
+    }
+}
+
+spec fn is_worse_off(plot: Plot, was: Layout, now: Layout) -> Bool {
+  loses_shade(plot, was, now) or changes_channel(plot, was, now)
+}
+
+spec fn loses_shade(plot: Plot, was: Layout, now: Layout) -> Bool {
+  now.shade(plot) < was.shade(plot)
+}
+
+spec fn changes_channel(plot: Plot, was: Layout, now: Layout) -> Bool {
+  now.network.channel_beside(plot.cell)?.cell != was.network.channel_beside(plot.cell)?.cell
 }
 
 pub fn Oasis.tomorrow(self) -> Oasis {
@@ -204,6 +281,8 @@ fn arrange(layout: Layout, line: [Cell], owed: [Cell]) -> Rota? {
     every request in rota.served + rota.waiting { is_genuine(layout, request) }
   }
 
+  // A caller can only use the next claim if it knows that the requests could be made.
+  claim requests(layout) returns _
   claim every cut in 0..=line.size {
     if two_days_suffice(layout.network, requests(layout), owed, line[..cut]) { result is not none }
   }

@@ -147,9 +147,7 @@ pub fn oasis_in_need_of_a_short_cut() -> Oasis {
 // The days of a random game on which those who wait would nearly fill tomorrow, so that a little
 // more thirst or filling may be refused.
 pub fn days_at_the_brink(land: Land, seed: u64) -> List<Oasis> {
-  works: List<Work> = [
-    :dig, :dig, :sow(:melons), :sow(:melons), :plant_palm, :raise_house, :clear,
-  ]
+  works: List<Work> = [:dig, :dig, :sow(:melons), :sow(:melons), :plant_palm, :raise_house, :clear]
   var rng = random.new(seed), oasis = after_moves(land, ""), days = List<Oasis>()
   for _ in 0..80 {
     for work in works {

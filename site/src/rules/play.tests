@@ -81,6 +81,8 @@ fn after_trying(oasis: Oasis, work: Work, cell: Cell) -> Oasis {
       expect refusal == Refusal.too_poor(price)
     } else if oasis.layout.plots.size == 1 {
       expect refusal == Refusal.last_plot and work == :clear
+    } else if work == :clear {
+      expect refusal is :takes_shade([_, ..]) | :changes_route([_, ..])
     } else {
       expect refusal == Refusal.too_little_water and not needs_no_water
     }

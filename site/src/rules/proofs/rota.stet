@@ -74,6 +74,29 @@ proof fn fewer_plots_fill_less(network: Network, few: [Request], many: [Request]
   claim channels_used(network, few) <= channels_used(network, many)
 }
 
+pub proof fn less_of_both_costs_less(
+  small: Network,
+  large: Network,
+  few: [Request],
+  many: [Request],
+) {
+  require every channel in small.channels { large.channels.has(channel) }
+  require few.all_distinct(request => request.plot), every request in few { many.has(request) }
+  claim cost(small, few) <= cost(large, many)
+
+  fewer_channels_fill_less(small.channels, large.channels, few)
+  fewer_plots_cost_less(large, few, many)
+}
+
+proof fn fewer_channels_fill_less(few: [Channel], many: [Channel], requests: [Request]) {
+  require few.all_distinct(channel => channel.cell), every channel in few { many.has(channel) }
+  claim few.count(it => leads_to(it, requests)) <= many.count(it => leads_to(it, requests))
+
+  if few.size > 0 and many.find(few[0]) is some(at) {
+    fewer_channels_fill_less(few[1..], many.without(at), requests)
+  }
+}
+
 // Whoever didn't fit before doesn't fit once another plot is served.
 proof fn still_no_room(network: Network, served: [Request], waiting: [Request], request: Request) {
   require every other in waiting { not fits(network, served + [other]) }

@@ -1,0 +1,53 @@
+// The lemmas behind the claim that a refused clearing names a plot.
+part of oasis
+
+// If no plot is the worse for a clearing, today's plots still fit in one day and the rest in
+// another.
+proof fn harmless_clearing_fits(oasis: Oasis, cell: Cell, now: Layout) {
+  require oasis.layout.after(:clear, cell) returns cleared and cleared == now
+  require now.plots.size > 0, every plot in now.plots { not is_worse_off(plot, oasis.layout, now) }
+  claim two_days_suffice(
+    now.network,
+    requests(now),
+    oasis.rota.owed.map(request => request.plot),
+    oasis.rota.served.map(request => request.plot),
+  )
+
+  (was, rota) = (oasis.layout, oasis.rota)
+  asked = requests(now)
+  today = rota.served.map(request => request.plot)
+  prove every plot in now.plots { was.plots.has(plot) }
+  prove every plot in now.plots { now.shade(plot) == was.shade(plot) }
+  prove every channel in now.network.channels { was.network.channels.has(channel) }
+  prove every plot in now.plots { now.thirst(plot) == was.thirst(plot) }
+  prove every plot in now.plots {
+    now.network.channel_beside(plot.cell) == was.network.channel_beside(plot.cell)
+  }
+
+  prove every request in asked {
+    any plot in now.plots {
+      plot.cell == request.plot and request.thirst == now.thirst(plot)
+    }
+  }
+
+  prove every request in asked { was.network.channel_beside(request.plot) == request.gate }
+  prove every request in asked {
+    any other in rota.served + rota.waiting {
+      other.plot == request.plot and other.thirst == request.thirst
+    }
+  }
+
+  prove every request in asked { rota.served.has(request) or rota.waiting.has(request) }
+  less_of_both_costs_less(
+    now.network,
+    was.network,
+    asked.filter(request => today.has(request.plot)),
+    rota.served,
+  )
+  less_of_both_costs_less(
+    now.network,
+    was.network,
+    asked.filter(request => not today.has(request.plot)),
+    rota.waiting,
+  )
+}
