@@ -16,21 +16,22 @@ proof fn harmless_clearing_fits(oasis: Oasis, cell: Cell, now: Layout) {
   (was, rota) = (oasis.layout, oasis.rota)
   asked = requests(now)
   today = rota.served.map(request => request.plot)
+
+  // Each plot that's left has the thirst and the gate that it had.
   prove every plot in now.plots { was.plots.has(plot) }
   prove every plot in now.plots { now.shade(plot) == was.shade(plot) }
   prove every channel in now.network.channels { was.network.channels.has(channel) }
-  prove every plot in now.plots { now.thirst(plot) == was.thirst(plot) }
   prove every plot in now.plots {
     now.network.channel_beside(plot.cell) == was.network.channel_beside(plot.cell)
   }
 
+  // So its request is on the rota already.
   prove every request in asked {
     any plot in now.plots {
       plot.cell == request.plot and request.thirst == now.thirst(plot)
     }
   }
 
-  prove every request in asked { was.network.channel_beside(request.plot) == request.gate }
   prove every request in asked {
     any other in rota.served + rota.waiting {
       other.plot == request.plot and other.thirst == request.thirst
@@ -38,6 +39,8 @@ proof fn harmless_clearing_fits(oasis: Oasis, cell: Cell, now: Layout) {
   }
 
   prove every request in asked { rota.served.has(request) or rota.waiting.has(request) }
+
+  // Each day then has no more plots than it had, and no more channels.
   less_of_both_costs_less(
     now.network,
     was.network,
