@@ -62,8 +62,7 @@ fn save(next: Oasis) -> Bool {
     true
   })
 
-  // That save has gone, so the same text would be news if it came again.
-  lost_save.look()
+  lost_save.note_own_save()
   if not is_saved { toasts.show(words.changed_elsewhere, kind: :warning) }
   is_saved
 }

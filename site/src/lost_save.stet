@@ -26,4 +26,7 @@ pub fn look() {
   }
 }
 
+// This tab's own save needs no reading, and the text that it replaced is news if it comes again.
+pub fn note_own_save() { @last_seen = Storage.get(:local, game.save_key) }
+
 pub fn close() { @latest = none }
