@@ -21,6 +21,11 @@ proof fn harmless_clearing_fits(oasis: Oasis, cell: Cell, now: Layout) {
   prove every plot in now.plots { was.plots.has(plot) }
   prove every plot in now.plots { now.shade(plot) == was.shade(plot) }
   prove every channel in now.network.channels { was.network.channels.has(channel) }
+  prove every kept in now.network.channels {
+    every other in was.network.channels { kept.cell != other.cell or kept == other }
+  }
+
+  prove every plot in now.plots { not changes_channel(plot, was, now) }
   prove every plot in now.plots {
     now.network.channel_beside(plot.cell) == was.network.channel_beside(plot.cell)
   }
