@@ -1,0 +1,48 @@
+// Games in which Sluice is never used. Their checksums were taken before there was a Sluice.
+import random
+import ./rules/cell { all_cells }
+import ./rules/land { Land }
+import ./rules/layout { Work }
+import ./rules/plans { after_moves }
+import ./words
+
+// Every round of a random game, and every refusal. Half of the work is tried on any square at all.
+fn chronicle(land: Land) -> Text {
+  works: List<Work> = [:dig, :dig, :sow(:melons), :sow(:roses), :plant_palm, :raise_house, :clear]
+  var rng = random.new(1), oasis = after_moves(land, ""), told = ""
+  for _ in 0..150 {
+    for work in works {
+      anywhere = rng.below(2) == 0
+      cells = all_cells.filter(cell => anywhere or oasis.layout.allows(work, cell))
+      if cells.is_empty() { continue }
+      oasis = oasis.after(work, cells[rng.below(cells.size)]) catch refusal {
+        told.add(words.refusal(refusal))
+        continue
+      }
+    }
+
+    for turn in oasis.forecast().round.turns {
+      told.add("{turn.start} {turn.job.channel.cell.name()} {turn.job.cell().name()}\n")
+    }
+
+    oasis = oasis.tomorrow()
+  }
+
+  told
+}
+
+fn checksum(text: Str) -> Int {
+  var sum = 0
+  for byte in text.bytes { sum = (sum * 257 + byte) % 1_000_000_007 }
+  sum
+}
+
+test "an oasis with no sluice has the rounds and the refusals that it always had" {
+  set_time_limit(120s)
+  told = Land.all.map(chronicle)
+  for reason in ["far end", "still depends", "Save water", "Clearing this"] {
+    expect told.any(game => game.contains(reason))
+  }
+
+  expect told.map(game => checksum(game)) == [926908674, 828115330, 851004355]
+}
