@@ -148,3 +148,34 @@ pub fn Network.fill_in(edit self, cell: Cell) -> Bool {
   @channels = rest
   true
 }
+
+pub fn Network.channel_at(self, cell: Cell) -> Channel? {
+  @channels.first_where(channel => channel.cell == cell)
+}
+
+// Makes the channel on a cell draw from `source`, and its whole branch moves with it. Returns false
+// if there's no such channel, or if the source has no water, isn't beside it or is in that branch.
+pub fn Network.redirect(edit self, cell: Cell, source: Cell) -> Bool {
+  head = @channel_at(cell) else return false
+  if not @has_source(cell, source) or @is_in_branch(source, cell) { return false }
+
+  way = (@channel_at(source)?.route else []) + [cell]
+  rest = @channels.filter(channel => not channel.route.has(cell))
+  branch = @channels
+    .filter(channel => channel.route.has(cell))
+    .map(channel => Channel { cell: channel.cell, route: way + channel.route[head.route.size..] })
+
+  // It goes where a new channel would, which is straight after its source.
+  at = if rest.find_where(channel => channel.cell == source) is some(fork) { fork + 1 } else { 0 }
+  @channels = rest[..at] + branch + rest[at..]
+  true
+}
+
+// Whether `source` is the spring or a channel, and is beside the cell.
+pub fn Network.has_source(self, cell: Cell, source: Cell) -> Bool {
+  (source == @spring or @has(source)) and cell.is_beside(source)
+}
+
+pub fn Network.is_in_branch(self, cell: Cell, head: Cell) -> Bool {
+  @channels.any(channel => channel.cell == cell and channel.route.has(head))
+}
