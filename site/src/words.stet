@@ -38,8 +38,12 @@ pub fn advice(work: Work?) -> Text {
     :plant_palm => "A palm cuts its plot's thirst by {shade_per_palm}%, and a plot has room for two. A plot with palms cuts each neighbor's by {shade_per_neighbor}% too."
     :raise_house => "A house brings a family, who will tend {plots_per_family} plots within {longest_walk} steps of their door."
     :clear => "Clear a plot and its palms, a house with no plots, or the end of a channel. Nothing is paid back."
+    :draw_from(_) => sluice_advice
   }
 }
+
+pub const sluice_advice =
+  "A sluice changes where water comes from. Pick a channel or a plot, and then the square beside it that it should draw from."
 
 pub fn doing(forecast: Forecast, now: Turn?) -> Text {
   turn = now else {
@@ -100,6 +104,10 @@ fn obstacle(cause: Obstacle) -> Text {
     :feeds_channels => "Clear a branch from its far end."
     :feeds_plots => "A plot still depends on that channel."
     :tends_plots => "That family still has plots to tend."
+    :has_no_sluice => "Pick a channel or a plot."
+    :not_a_source => "It can't draw from there."
+    :same_source => "It draws from there already."
+    :circle => "The water would run in a circle."
   }
 }
 
@@ -125,6 +133,10 @@ pub fn place(layout: Layout, forecast: Forecast, cell: Cell) -> Text {
   }
 }
 
+fn source_name(layout: Layout, source: Cell) -> Text {
+  if source == layout.network.spring { "the spring" } else { source.name() }
+}
+
 pub fn owner_and_crop(plot: Plot) -> Text { "{plot.family.title} {plot.crop.name}" }
 
 fn garden(it: Garden) -> Text {
@@ -145,6 +157,7 @@ pub fn offer(oasis: Oasis, work: Work, cell: Cell) -> Text {
     :plant_palm => "Plant a palm here"
     :raise_house => "Build a house here"
     :clear => return "Clear this square."
+    :draw_from(source) => "Make {cell.name()} draw from {source_name(oasis.layout, source)}"
   }
 
   "{deed}, for {oasis.price(work)} baskets."

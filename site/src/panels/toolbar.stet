@@ -75,6 +75,7 @@ view Picture(tool: Tool) {
   match tool.work {
     none => <Icon name={icons.eye}/>
     some(:clear) => <Icon name={icons.shovel}/>
+    some(:draw_from(_)) => {}
     some(:dig) => <svg viewBox="-40 -30 80 60" aria-hidden="true" stroke-linecap="round">
       <path d="M-26-15L26 15M0 0L-22 13" stroke="#d9b67e" stroke-width="18"/>
       <path d="M-26-15L26 15M0 0L-22 13" stroke="#2fb4d2" stroke-width="9"/>

@@ -43,7 +43,8 @@ spec fn is_dry_land(land: Land, network: Network, cell: Cell) -> Bool {
 
 spec fn House.is_near(self, cell: Cell) -> Bool { @cell.distance(cell) <= longest_walk }
 
-pub type Work = dig | sow(Crop) | plant_palm | raise_house | clear
+// `draw_from` sets a sluice, and holds the cell that the water is to come from.
+pub type Work = dig | sow(Crop) | plant_palm | raise_house | clear | draw_from(Cell)
 
 pub type Obstacle =
   | rock
@@ -58,6 +59,10 @@ pub type Obstacle =
   | feeds_channels
   | feeds_plots
   | tends_plots
+  | has_no_sluice
+  | not_a_source
+  | same_source
+  | circle
 
 pub fn Layout.new(land: Land) -> Layout { Layout { land, network: Network(land.spring()) } }
 
@@ -66,6 +71,8 @@ pub fn Layout.plot_at(self, cell: Cell) -> Plot? { @plots.first_where(plot => pl
 pub fn Layout.house_at(self, cell: Cell) -> House? {
   @houses.first_where(house => house.cell == cell)
 }
+
+pub fn Layout.has_sluice(self, cell: Cell) -> Bool { @network.has(cell) }
 
 pub fn Layout.plots_of(self, family: Family) -> Int { @plots.count(plot => plot.family == family) }
 
@@ -126,6 +133,10 @@ pub spec fn Layout.suits(self, work: Work, cell: Cell) -> Bool {
     :clear => (any plot in @plots { plot.cell == cell })
       or (any house in @houses { house.cell == cell and @plots_of(house.family) == 0 })
       or @is_spare_channel(cell)
+    :draw_from(source) => @network.has(cell)
+      and @network.has_source(cell, source)
+      and not @network.draws_from(cell, source)
+      and not @network.is_in_branch(source, cell)
   }
 }
 
@@ -159,6 +170,7 @@ spec fn is_done(work: Work, cell: Cell, before: Layout, now: Layout) -> Bool {
     }
     :raise_house => any house in now.houses { house.cell == cell }
     :clear => now.is_vacant(cell)
+    :draw_from(source) => now.network.draws_from(cell, source)
   }
 }
 
@@ -179,7 +191,7 @@ pub fn Layout.after(self, work: Work, cell: Cell) -> Layout {
       and every house in result.houses { house.cell == cell or @houses.has(house) }
   }
 
-  claim if succeeds {
+  claim if succeeds and not (work is :draw_from(_) and @network.has(cell)) {
     (every it in @network.channels { it.cell == cell or result.network.channels.has(it) })
       and every it in result.network.channels { it.cell == cell or @network.channels.has(it) }
   }
@@ -197,6 +209,7 @@ pub fn Layout.after(self, work: Work, cell: Cell) -> Layout {
     }
   }
 
+  if work is :draw_from(_) and not @has_sluice(cell) { fail Obstacle.has_no_sluice }
   if @land.ground(cell) == :rock { fail Obstacle.rock }
   var next = copy self
   match work {
@@ -205,6 +218,7 @@ pub fn Layout.after(self, work: Work, cell: Cell) -> Layout {
     :plant_palm => next.plant_palm(cell)
     :raise_house => next.raise_house(cell)
     :clear => next.clear(cell)
+    :draw_from(source) => next.redirect(cell, source)
   }
 
   next
@@ -300,4 +314,10 @@ fn Layout.clear(edit self, cell: Cell) {
   } else {
     fail Obstacle.nothing_to_clear
   }
+}
+
+fn Layout.redirect(edit self, cell: Cell, source: Cell) {
+  if not @network.has_source(cell, source) { fail Obstacle.not_a_source }
+  if @network.draws_from(cell, source) { fail Obstacle.same_source }
+  if not @network.redirect(cell, source) { fail Obstacle.circle }
 }

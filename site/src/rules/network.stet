@@ -176,6 +176,10 @@ pub fn Network.has_source(self, cell: Cell, source: Cell) -> Bool {
   (source == @spring or @has(source)) and cell.is_beside(source)
 }
 
+pub fn Network.draws_from(self, cell: Cell, source: Cell) -> Bool {
+  @channels.any(channel => channel.cell == cell and @source_of(channel) == source)
+}
+
 pub fn Network.is_in_branch(self, cell: Cell, head: Cell) -> Bool {
   @channels.any(channel => channel.cell == cell and channel.route.has(head))
 }

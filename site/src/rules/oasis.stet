@@ -29,6 +29,8 @@ pub type Refusal =
 // damaged, and the counts stop here so that every game which opens can be saved again.
 pub const highest_count = 999_999_999_999
 
+pub const sluice_price = 2
+
 pub type Oasis {
   pub readonly layout: Layout,
   pub readonly rota: Rota,
@@ -97,6 +99,7 @@ pub fn Oasis.price(self, work: Work) -> Int {
     :plant_palm => 6
     :raise_house => 15 * max(@layout.houses.size, 2)
     :clear => 0
+    :draw_from(_) => sluice_price
   }
 }
 

@@ -100,16 +100,24 @@ pub fn strained(take oasis: Oasis) -> Oasis {
 }
 
 // A camp with 1,000 baskets, after moves such as "dE3 mF5 n". A crop is sown by its initial, d
-// digs, p plants a palm, h builds a house and n passes a day.
+// digs, p plants a palm, h builds a house, x clears and n passes a day. sE7-D7 makes E7 draw from D7.
 pub fn after_moves(land: Land, moves: Str) -> Oasis {
   rich = json.encode(Oasis(land)).replace(`"baskets":40`, `"baskets":1000`)
-  var oasis = json.try_decode<Oasis>(rich) else panic("the camp doesn't open")
+  play(json.try_decode<Oasis>(rich) else panic("the camp doesn't open"), moves)
+}
+
+pub fn play(take oasis: Oasis, moves: Str) -> Oasis {
   for move in moves.words() {
     oasis = match move[0] {
       'n' => oasis.tomorrow()
       'd' => oasis.after(:dig, at(move[1..]))
       'p' => oasis.after(:plant_palm, at(move[1..]))
       'h' => oasis.after(:raise_house, at(move[1..]))
+      'x' => oasis.after(:clear, at(move[1..]))
+      's' => {
+        (cell, source) = move[1..].cut('-')
+        oasis.after(:draw_from(at(source else panic("a sluice takes two squares"))), at(cell))
+      }
       else => {
         crop = Crop.all.first_where(it => it.name[0] == move[0]) else panic("there's no such move")
         oasis.after(:sow(crop), at(move[1..]))
@@ -118,6 +126,19 @@ pub fn after_moves(land: Land, moves: Str) -> Oasis {
   }
 
   oasis
+}
+
+// A branch goes the long way round to E10, and D7 is a short cut that it doesn't use.
+pub fn sprawling_oasis() -> Oasis {
+  after_moves(:cliff, "dG4 dG5 dG6 dG7 dF7 dE7 dE8 dE9 hF9 bE10 dD7")
+}
+
+// Seven plots are owed and nine are dry, so the sluice sG5-G6 is refused.
+pub fn oasis_with_no_time_for_a_detour() -> Oasis {
+  after_moves(
+    :cliff,
+    "dD2 dF5 mD7 hE5 mG5 mE2 dF6 mC5 dE6 mG4 dF7 dE7 dE8 dG7 dG8 dG6 mC4 dH6 mE3 hE10 mD8 rC5 mG9 mC5 hH9 mH5 mH7 mE9 mF8 mH8 mF3 n",
+  )
 }
 
 // Melons at H6 are refused, though two days would do in another order.

@@ -45,7 +45,8 @@ test "the rules hold through a long game, from the camp to a shortage" {
 fn played(take oasis: Oasis, moves: [Move]) -> Int {
   var dry_yesterday = oasis.owed(), short_days = 0
   for (move, choice) in moves {
-    if move is some(work) {
+    if move is some(kind) {
+      work = aimed(kind, oasis.layout, choice)
       cells = all_cells.filter(cell => oasis.layout.allows(work, cell))
       if cells.is_empty() { continue }
       oasis = after_trying(oasis, work, cells[Int(choice) % cells.size])
@@ -70,6 +71,13 @@ fn played(take oasis: Oasis, moves: [Move]) -> Int {
   }
 
   short_days
+}
+
+// A generated source would seldom have water, so a sluice takes the spring or one of the channels.
+fn aimed(work: Work, layout: Layout, choice: u8) -> Work {
+  if work is not :draw_from(_) { return work }
+  sources = [layout.network.spring] + layout.network.channels.map(channel => channel.cell)
+  :draw_from(sources[Int(choice) / 4 % sources.size])
 }
 
 // The cell suits the work, which may still be refused for one of the other reasons.
@@ -107,6 +115,7 @@ fn plain_price(layout: Layout, work: Work) -> Int {
     :plant_palm => 6
     :raise_house => [30, 30, 30, 45, 60, 75, 90, 105][layout.houses.size]
     :clear => 0
+    :draw_from(_) => 2
   }
 }
 

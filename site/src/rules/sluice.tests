@@ -1,0 +1,86 @@
+// What a sluice does to the round, and when it's refused.
+import json
+import ./cell { Cell }
+import ./helpers { at, names }
+import ./layout { Obstacle }
+import ./oasis { Oasis, Refusal }
+import ./plans { after_moves, oasis_with_no_time_for_a_detour, play, sprawling_oasis }
+
+fn filling(oasis: Oasis) -> Int { oasis.forecast().filling_minutes() }
+
+fn order(oasis: Oasis) -> Text {
+  names(oasis.forecast().fillings().map(turn => turn.job.cell()))
+}
+
+fn minutes(oasis: Oasis, plot: Str) -> Int? { oasis.forecast().garden_at(at(plot))?.minutes() }
+
+fn gate(oasis: Oasis, plot: Str) -> Text? {
+  oasis.forecast().garden_at(at(plot))?.turn?.job.channel.cell.name()
+}
+
+fn reloaded(oasis: Oasis) -> Oasis {
+  json.try_decode<Oasis>(json.encode(oasis)) else panic("the save doesn't open")
+}
+
+test "a short cut saves filling, and the long way can then be cleared" {
+  before = sprawling_oasis()
+  expect before.baskets == 933 and filling(before) == 210
+  oasis = play(before, "sE7-D7")
+  expect oasis.baskets == 931 and filling(oasis) == 150
+  expect order(oasis) == "D3 D4 D5 D6 D7 E7 E8 E9 E4 F4"
+  expect ["C5", "C6", "E10", "F3"].map(plot => minutes(oasis, plot) else 0) == [242, 613, 242, 193]
+  expect play(oasis, "xF7 xG7 xG6 xG5 xG4").forecast().round == oasis.forecast().round
+}
+
+test "a sluice that can't work is refused for the first reason that applies" {
+  cut_short = play(sprawling_oasis(), "sE7-D7")
+  penniless = json.encode(cut_short).replace(`"baskets":931`, `"baskets":1`)
+  poor = json.try_decode<Oasis>(penniless) else panic("the save doesn't open")
+  expect play(poor, "sE7-F7") fails Refusal.too_poor(2)
+
+  oasis = each(cut_short, poor)
+  expect play(oasis, each("sD7-E7", "sD5-D6")) fails Refusal.blocked(Obstacle.circle)
+  expect play(oasis, "sE7-D7") fails Refusal.blocked(Obstacle.same_source)
+  expect play(oasis, "sD3-C3") fails Refusal.blocked(Obstacle.same_source)
+
+  // These are across a corner, in its own branch but far off, a plot, rock, the spring and itself.
+  for move in "sE7-D6 sD5-E9 sD5-C5 sD3-D1 sD4-C3 sD4-D4".words() {
+    expect play(oasis, move) fails Refusal.blocked(Obstacle.not_a_source)
+  }
+
+  // These are a house, sand, rock and the spring.
+  for move in "sF9-E9 sE3-D3 sA1-D3 sC3-D3".words() {
+    expect play(oasis, move) fails Refusal.blocked(Obstacle.has_no_sluice)
+  }
+}
+
+test "a source that's far off the map is refused like any other" {
+  source = Cell(each(Int.min_value(), Int.max_value()), 2)
+  expect Oasis(:cliff).after(:draw_from(source), at("D3")) fails Refusal.blocked(
+    Obstacle.not_a_source
+  )
+}
+
+test "a plot follows the shortest route as the routes now run" {
+  before = play(sprawling_oasis(), "bF8")
+  oasis = play(before, "sE7-D7")
+  expect gate(before, "F8") == "F7" and gate(oasis, "F8") == "E8" and filling(oasis) == 150
+}
+
+test "a branch that's moved is taken first at its fork, even after a reload" {
+  moved = after_moves(:cliff, "dE5 sE4-E5")
+  expect order(moved) == "D3 D4 D5 E5 E4 F4 D6" and reloaded(moved) == moved
+  back = play(moved, "sE4-D4")
+  expect order(back) == "D3 D4 E4 F4 D5 D6" and reloaded(back) == back
+}
+
+test "in a shortage, a short cut waters another plot and all who are owed" {
+  before = oasis_with_no_time_for_a_detour()
+  expect (before.baskets, filling(before), before.forecast().harvest()) == (515, 240, 56)
+  expect before.owed().size == 7 and before.forecast().dry_plots() == 9
+
+  oasis = play(before, "sF6-E6")
+  expect filling(oasis) == 195 and oasis.forecast().harvest() == 63
+  expect before.owed().all(plot => gate(oasis, plot.name()) is not none)
+  expect minutes(before, "C5") == 0 and minutes(oasis, "C5") == 99
+}
