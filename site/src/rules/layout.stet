@@ -2,7 +2,7 @@
 import json { Json }
 import ./cell { Cell }
 import ./land { Land }
-import ./network { Network }
+import ./network { Channel, Network }
 import ./plot { Crop, Family, Plot, Shade, most_palms, shade_per_neighbor, shade_per_palm }
 import ./rota { Thirst }
 
@@ -29,6 +29,9 @@ pub type Layout {
   }
   // Each plot has a channel beside it, and a family that lives near and isn't overworked.
   claim every plot in @plots { @network.reaches(plot.cell) }
+  claim every plot in @plots {
+    if plot.set_to is some(chosen) { @network.has(chosen) and chosen.touches(plot.cell) }
+  }
   claim @houses.all_distinct(house => house.family)
   claim every plot in @plots {
     any house in @houses { house.family == plot.family and house.is_near(plot.cell) }
@@ -72,7 +75,15 @@ pub fn Layout.house_at(self, cell: Cell) -> House? {
   @houses.first_where(house => house.cell == cell)
 }
 
-pub fn Layout.has_sluice(self, cell: Cell) -> Bool { @network.has(cell) }
+pub fn Layout.has_sluice(self, cell: Cell) -> Bool {
+  @network.has(cell) or @plot_at(cell) is not none
+}
+
+// The channel that a plot draws from.
+pub fn Layout.gate_of(self, plot: Plot) -> Channel? {
+  chosen = plot.set_to else return @network.channel_beside(plot.cell)
+  @network.channel_at(chosen)
+}
 
 pub fn Layout.plots_of(self, family: Family) -> Int { @plots.count(plot => plot.family == family) }
 
@@ -133,10 +144,7 @@ pub spec fn Layout.suits(self, work: Work, cell: Cell) -> Bool {
     :clear => (any plot in @plots { plot.cell == cell })
       or (any house in @houses { house.cell == cell and @plots_of(house.family) == 0 })
       or @is_spare_channel(cell)
-    :draw_from(source) => @network.has(cell)
-      and @network.has_source(cell, source)
-      and not @network.draws_from(cell, source)
-      and not @network.is_in_branch(source, cell)
+    :draw_from(source) => @can_draw_from(cell, source)
   }
 }
 
@@ -152,8 +160,21 @@ spec fn Layout.can_tend(self, house: House, cell: Cell) -> Bool {
 
 spec fn Layout.is_spare_channel(self, cell: Cell) -> Bool {
   @network.ends_at(cell) and every plot in @plots {
-    any channel in @network.channels { channel.cell != cell and channel.cell.touches(plot.cell) }
+    plot.set_to != cell and any channel in @network.channels {
+      channel.cell != cell and channel.cell.touches(plot.cell)
+    }
   }
+}
+
+spec fn Layout.can_draw_from(self, cell: Cell, source: Cell) -> Bool {
+  cell.touches(source)
+    and if @network.has(cell) {
+      @network.has_water(source)
+        and not @network.draws_from(cell, source)
+        and not @network.is_in_branch(source, cell)
+    } else {
+      @network.has(source) and any plot in @plots { plot.cell == cell }
+    }
 }
 
 spec fn is_done(work: Work, cell: Cell, before: Layout, now: Layout) -> Bool {
@@ -170,7 +191,11 @@ spec fn is_done(work: Work, cell: Cell, before: Layout, now: Layout) -> Bool {
     }
     :raise_house => any house in now.houses { house.cell == cell }
     :clear => now.is_vacant(cell)
-    :draw_from(source) => now.network.draws_from(cell, source)
+    :draw_from(source) if before.network.has(cell) => now.network.draws_from(cell, source)
+    :draw_from(source) => any was in before.plots {
+      was.cell == cell
+        and now.plots.has(Plot { ..was, set_to: if was.set_to == source { none } else { source } })
+    }
   }
 }
 
@@ -218,7 +243,8 @@ pub fn Layout.after(self, work: Work, cell: Cell) -> Layout {
     :plant_palm => next.plant_palm(cell)
     :raise_house => next.raise_house(cell)
     :clear => next.clear(cell)
-    :draw_from(source) => next.redirect(cell, source)
+    :draw_from(source) if @network.has(cell) => next.redirect(cell, source)
+    :draw_from(source) => next.set_plot(cell, source)
   }
 
   next
@@ -245,6 +271,10 @@ pub fn Layout.put_house(edit self, house: House) {
 pub fn Layout.put_plot(edit self, plot: Plot) {
   @check_vacant(plot.cell)
   if @network.channel_beside(plot.cell) is none { fail Obstacle.no_channel_beside }
+  if plot.set_to is some(chosen) and not @network.has_gate(plot.cell, chosen) {
+    fail Obstacle.not_a_source
+  }
+
   if not @willing(plot.cell).any(house => house.family == plot.family) {
     fail Obstacle.no_family_near
   }
@@ -307,6 +337,7 @@ fn Layout.clear(edit self, cell: Cell) {
     if @plots_of(house.family) > 0 { fail Obstacle.tends_plots }
     @houses.retain(other => other.cell != cell)
   } else if @network.has(cell) {
+    if @plots.any(plot => plot.set_to == cell) { fail Obstacle.feeds_plots }
     var network = copy @network
     if not network.fill_in(cell) { fail Obstacle.feeds_channels }
     if @plots.any(plot => network.channel_beside(plot.cell) is none) { fail Obstacle.feeds_plots }
@@ -320,4 +351,11 @@ fn Layout.redirect(edit self, cell: Cell, source: Cell) {
   if not @network.has_source(cell, source) { fail Obstacle.not_a_source }
   if @network.draws_from(cell, source) { fail Obstacle.same_source }
   if not @network.redirect(cell, source) { fail Obstacle.circle }
+}
+
+// Setting a plot to the channel that it's set to gives the choice back to the keeper.
+fn Layout.set_plot(edit self, cell: Cell, source: Cell) {
+  at = @plots.find_where(plot => plot.cell == cell) else fail Obstacle.has_no_sluice
+  if not @network.has_gate(cell, source) { fail Obstacle.not_a_source }
+  @plots[at].set_to = if @plots[at].set_to == source { none } else { source }
 }

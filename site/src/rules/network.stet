@@ -176,6 +176,11 @@ pub fn Network.has_source(self, cell: Cell, source: Cell) -> Bool {
   (source == @spring or @has(source)) and cell.is_beside(source)
 }
 
+// Whether `gate` is a channel, and is beside the plot.
+pub fn Network.has_gate(self, plot: Cell, gate: Cell) -> Bool {
+  @has(gate) and plot.is_beside(gate)
+}
+
 pub fn Network.draws_from(self, cell: Cell, source: Cell) -> Bool {
   @channels.any(channel => channel.cell == cell and @source_of(channel) == source)
 }

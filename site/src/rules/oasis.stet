@@ -5,6 +5,7 @@ import ./forecast { Forecast }
 import ./goal { Goal, goals }
 import ./land { Land }
 import ./layout { Layout, Obstacle, Work }
+import ./network { Channel }
 import ./plot { Plot }
 import ./rota {
   Request, Rota, come_first, has_cause_to_refuse, less_of_both_costs_less, no_cause_to_refuse,
@@ -49,16 +50,25 @@ pub type Oasis {
   // And there's nothing else on it.
   claim every request in @rota.served + @rota.waiting { is_genuine(@layout, request) }
 
-// The request is for one of the layout's plots, through the channel beside it that has the shortest
-// route. What the rota counts as room depends on that choice, and so on how a tie is broken.
+// The request is for one of the layout's plots, through the channel that it should draw from. What
+// the rota counts as room depends on that choice, and so on how a tie is broken.
 spec fn is_genuine(layout: Layout, request: Request) -> Bool {
   layout.network.channels.has(request.gate)
-    and layout.network.channel_beside(request.plot) == request.gate
     and request.gate.cell.touches(request.plot)
-    and (every channel in layout.network.channels {
-      if channel.cell.touches(request.plot) { request.gate.route.size <= channel.route.size }
-    })
-    and any plot in layout.plots { plot.cell == request.plot }
+    and any plot in layout.plots {
+      plot.cell == request.plot
+        and layout.gate_of(plot) == request.gate
+        and is_chosen_or_shortest(layout, plot, request.gate)
+    }
+}
+
+spec fn is_chosen_or_shortest(layout: Layout, plot: Plot, gate: Channel) -> Bool {
+  match plot.set_to {
+    some(chosen) => gate.cell == chosen
+    none => every channel in layout.network.channels {
+      if channel.cell.touches(plot.cell) { gate.route.size <= channel.route.size }
+    }
+  }
 }
 
 spec fn is_listed(layout: Layout, plot: Plot, requests: [Request]) -> Bool {
@@ -185,8 +195,7 @@ fn worse_off(was: Layout, now: Layout) -> List<Cell> {
   cells = now.plots
     .filter(
       plot => now.shade(plot) < was.shade(plot)
-        or now.network.channel_beside(plot.cell)?.cell
-          != was.network.channel_beside(plot.cell)?.cell
+        or now.gate_of(plot)?.cell != was.gate_of(plot)?.cell
     )
     .map(plot => plot.cell)
   prove cells.all_distinct(cell => cell)
@@ -214,7 +223,7 @@ spec fn loses_shade(plot: Plot, was: Layout, now: Layout) -> Bool {
 }
 
 spec fn changes_channel(plot: Plot, was: Layout, now: Layout) -> Bool {
-  now.network.channel_beside(plot.cell)?.cell != was.network.channel_beside(plot.cell)?.cell
+  now.gate_of(plot)?.cell != was.gate_of(plot)?.cell
 }
 
 pub fn Oasis.tomorrow(self) -> Oasis {
@@ -338,7 +347,7 @@ fn requests(layout: Layout) -> List<Request> {
   for at, plot in layout.plots {
     invariant found.size == at and every i in 0..at { found[i].plot == layout.plots[i].cell }
 
-    gate = layout.network.channel_beside(plot.cell) else panic("a plot has no channel beside it")
+    gate = layout.gate_of(plot) else panic("a plot has no channel beside it")
     found.push(Request { plot: plot.cell, gate, thirst: layout.thirst(plot) })
   }
 

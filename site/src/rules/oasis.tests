@@ -103,6 +103,13 @@ test "the keeper tries one order, and may refuse work that another would allow" 
     == 1414
 }
 
+test "a plot that's set elsewhere is none the worse when its shortest route is cleared" {
+  free = Oasis(:cliff).with_each(:dig, "C4").layout
+  expect names(worse_off(free, free.after(:clear, at("C4")))) == "C5"
+  set = free.after(:draw_from(at("D5")), at("C5"))
+  expect worse_off(set, set.after(:clear, at("C4"))).is_empty()
+}
+
 test "a goal is rewarded at the next dawn, and just once" {
   five_plots = Oasis(:cliff).with_each(:sow(:barley), "E3 G4")
   expect five_plots.tomorrow().goals_met == 0

@@ -100,7 +100,8 @@ pub fn strained(take oasis: Oasis) -> Oasis {
 }
 
 // A camp with 1,000 baskets, after moves such as "dE3 mF5 n". A crop is sown by its initial, d
-// digs, p plants a palm, h builds a house, x clears and n passes a day. sE7-D7 makes E7 draw from D7.
+// digs, p plants a palm, h builds a house, x clears and n passes a day. sE7-D7 makes E7 draw from
+// D7.
 pub fn after_moves(land: Land, moves: Str) -> Oasis {
   rich = json.encode(Oasis(land)).replace(`"baskets":40`, `"baskets":1000`)
   play(json.try_decode<Oasis>(rich) else panic("the camp doesn't open"), moves)

@@ -36,7 +36,8 @@ pub const deep_shade = 50
 pub type Shade = Int where 0 <= it <= 60
 pub type Palms = Int where 0 <= it <= most_palms
 
-pub data Plot { key cell: Cell, crop: Crop, family: Family, palms: Palms = 0 }
+// `set_to` is the channel that the player chose for it. If there's none, the keeper chooses.
+pub data Plot { key cell: Cell, crop: Crop, family: Family, palms: Palms = 0, set_to: Cell? = none }
 pub Plot is Json
 
 pub fn Crop.thirst_under(self, shade: Shade) -> Thirst { @thirst * (100 - shade) / 100 }

@@ -19,6 +19,7 @@ test "a game that the first version saved in a shortage opens as it did then" {
   expect names(oasis.owed()) == "B10 C11 D11 F11 G11 H11 I11"
   expect names(oasis.tomorrow().owed()) == "J8 H9 I9 J9 E11"
   expect oasis.forecast().harvest() == 126
+  expect oasis.layout.plots.all(plot => plot.set_to is none)
 }
 
 test "a count that no game could have is refused" {
@@ -66,6 +67,31 @@ test "a plot is refused if its family lives too far away, or has too many" {
     crop: :barley,
     family: :bakkar,
   }) fails Obstacle.no_family_near
+}
+
+test "a save is refused if a plot is set to anything but a channel beside it" {
+  roses = `"crop":"roses",`
+  set_to = roses + `"set_to":`
+  sound = opened_with(roses, "{set_to}{json.encode(at("D5"))},")
+  expect sound?.layout.plot_at(at("C5"))?.set_to == at("D5")
+
+  // These are a channel across a corner, a plot, sand, itself, the spring and no place at all.
+  far_off = Cell(Int.min_value(), Int.max_value())
+  for cell in [at("D4"), at("C6"), at("C4"), at("C5"), at("C3"), far_off] {
+    expect opened_with(roses, "{set_to}{json.encode(cell)},") is none
+  }
+}
+
+fn link(cell: Str, source: Str) -> Text { json.encode(Dig { cell: at(cell), source: at(source) }) }
+
+test "a save is refused if its channels make a circle" {
+  expect opened_with(link("D5", "D4"), link("D5", each("D5", "D6"))) is none
+  expect opened_with(link("D3", "C3"), link("D3", "D4")) is none
+
+  // This ring is apart from the rest, and no plot depends on it.
+  ring = [link("H8", "H9"), link("H9", "I9"), link("I9", "I8"), link("I8", "H8")].join(",")
+  expect opened_with(link("D6", "D5"), "{link("D6", "D5")},{ring}") is none
+  expect opened_with(link("D6", "D5"), "{link("D6", "D5")},{link("D7", "D6")}") is not none
 }
 
 test "whichever number is damaged, the save is either refused or can be played and saved again" {

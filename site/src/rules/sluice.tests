@@ -56,7 +56,7 @@ test "a sluice that can't work is refused for the first reason that applies" {
 
 test "a source that's far off the map is refused like any other" {
   source = Cell(each(Int.min_value(), Int.max_value()), 2)
-  expect Oasis(:cliff).after(:draw_from(source), at("D3")) fails Refusal.blocked(
+  expect Oasis(:cliff).after(:draw_from(source), at(each("D3", "F3"))) fails Refusal.blocked(
     Obstacle.not_a_source
   )
 }
@@ -65,6 +65,39 @@ test "a plot follows the shortest route as the routes now run" {
   before = play(sprawling_oasis(), "bF8")
   oasis = play(before, "sE7-D7")
   expect gate(before, "F8") == "F7" and gate(oasis, "F8") == "E8" and filling(oasis) == 150
+}
+
+test "a set plot stays on its channel, and is counted by that route" {
+  oasis = play(sprawling_oasis(), "bF8 sF8-F7 sE7-D7")
+  expect gate(oasis, "F8") == "F7" and filling(oasis) == 225
+}
+
+test "a plot stays set through digging, resowing, a day and a reload, until it's given back" {
+  oasis = reloaded(after_moves(:cliff, "sC5-D5 dC4 bC5 n"))
+  expect gate(oasis, "C5") == "D5" and order(oasis) == "D3 D4 D5 D6 E4 F4"
+  given_back = play(oasis, "sC5-D5")
+  expect gate(given_back, "C5") == "C4" and filling(given_back) == 105 and given_back.baskets == 999
+}
+
+test "a plot can only be set to a channel beside it" {
+  oasis = after_moves(:cliff, "bC4")
+
+  // These are the spring, a plot, sand, and channels across a corner and far off.
+  for move in "sC4-C3 sC4-C5 sC4-B4 sC4-D3 sC4-F4".words() {
+    expect play(oasis, move) fails Refusal.blocked(Obstacle.not_a_source)
+  }
+}
+
+test "a channel that a plot is set to can't be cleared, and clearing the plot forgets it" {
+  expect after_moves(:cliff, "dC4 sC5-C4 xC4") fails Refusal.blocked(Obstacle.feeds_plots)
+  expect after_moves(:cliff, "dC4 sC5-D5 xD5") fails Refusal.blocked(Obstacle.feeds_plots)
+  expect gate(after_moves(:cliff, "dC4 sC5-C4 sC5-D5 xC4"), "C5") == "D5"
+  resown = after_moves(:cliff, "dC4 sC5-D5 xC5 rC5")
+  expect gate(resown, "C5") == "C4" and filling(resown) == 105
+}
+
+test "a sluice is refused if those who wait would no longer fit in tomorrow" {
+  expect play(oasis_with_no_time_for_a_detour(), "sG5-G6") fails Refusal.too_little_water
 }
 
 test "a branch that's moved is taken first at its fork, even after a reload" {

@@ -26,9 +26,7 @@ proof fn harmless_clearing_fits(oasis: Oasis, cell: Cell, now: Layout) {
   }
 
   prove every plot in now.plots { not changes_channel(plot, was, now) }
-  prove every plot in now.plots {
-    now.network.channel_beside(plot.cell) == was.network.channel_beside(plot.cell)
-  }
+  prove every plot in now.plots { now.gate_of(plot) == was.gate_of(plot) }
 
   // So its request is on the rota already.
   prove every request in asked {
