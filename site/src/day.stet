@@ -2,6 +2,7 @@
 // itself only changes when the next dawn comes.
 import widgets/toasts
 import ./game
+import ./hand
 import ./rules/goal { Goal }
 import ./rules/rota { day_minutes }
 import ./rules/round { Turn }
@@ -28,6 +29,7 @@ pub live turn: Turn? = if @phase == :dawn {
 pub live done_until = @turn?.start else 0
 
 pub fn open_or_pause() {
+  hand.drop_pick()
   @phase = if @phase == :flowing { :paused } else { :flowing }
 }
 

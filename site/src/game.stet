@@ -3,6 +3,7 @@ import storage
 import extra/undo
 import widgets/toasts
 import ./day
+import ./hand
 import ./lost_save
 import ./rules/cell { Cell }
 import ./rules/land { Land }
@@ -67,8 +68,10 @@ fn save(next: Oasis) -> Bool {
   is_saved
 }
 
-// What could be undone, and the round that was under way, belong to an oasis that's been replaced.
+// What could be undone, a sluice's first pick and the round that was under way all belong to an
+// oasis that's been replaced.
 fn start_at_dawn() {
   @history.clear()
+  hand.drop_pick()
   day.rewind()
 }

@@ -6,6 +6,7 @@ import ./rules/cell { Cell }
 import ./rules/layout { Work }
 import ./words
 
+// A sluice has no work until both of its squares are picked.
 pub table Tool | title: Str | work: Work? {
   look         | "Look"     | none
   channel      | "Channel"  | Work.dig
@@ -15,25 +16,54 @@ pub table Tool | title: Str | work: Work? {
   palm         | "Palm"     | Work.plant_palm
   house        | "House"    | Work.raise_house
   clear        | "Clear"    | Work.clear
+  sluice       | "Sluice"   | none
+}
+
+pub fn Tool.advice(self) -> Text {
+  if self == :sluice { words.sluice_advice } else { words.advice(@work) }
 }
 
 pub var tool = Tool.barley
 pub var pointed: Cell? = none
 
-pub live can_take_back = game.can_undo and day.phase == :dawn
+// The channel or plot whose sluice is being set.
+pub var first_pick: Cell? = none
 
-pub fn pick_up(next: Tool) { @tool = next }
+tested claim @first_pick is none or (@tool == :sluice and day.phase == :dawn)
+
+pub live can_take_back = (game.can_undo or @first_pick is not none) and day.phase == :dawn
+
+pub fn pick_up(next: Tool) {
+  if next != @tool { drop_pick() }
+  @tool = next
+}
+
+pub fn drop_pick() { @first_pick = none }
 
 pub fn point_at(cell: Cell?) { @pointed = cell }
 
 pub fn use_on(cell: Cell) {
   @pointed = cell
-  work = @tool.work else return
+  if @tool == :look { return }
   if day.phase != :dawn { return explain(words.round_has_begun) }
-  game.build(work, cell) catch refusal { explain(words.refusal(refusal)) }
+  (work, place) = work_on(cell) else return pick_first(cell)
+  game.build(work, place) catch refusal { return explain(words.refusal(refusal)) }
+  drop_pick()
+}
+
+// The work that using the tool on a cell would ask for, and where it would be done.
+pub fn work_on(cell: Cell) -> (Work, Cell)? {
+  if @first_pick is some(first) and first != cell { return (Work.draw_from(cell), first) }
+  (try @tool.work, cell)
+}
+
+fn pick_first(cell: Cell) {
+  if not game.oasis.layout.has_sluice(cell) { return explain(words.nothing_to_pick) }
+  @first_pick = if @first_pick == cell { none } else { cell }
 }
 
 pub fn take_back() {
+  drop_pick()
   if @can_take_back { game.take_back() }
 }
 

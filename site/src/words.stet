@@ -45,6 +45,8 @@ pub fn advice(work: Work?) -> Text {
 pub const sluice_advice =
   "A sluice changes where water comes from. Pick a channel or a plot, and then the square beside it that it should draw from."
 
+pub fn second_pick(first: Cell) -> Text { "Now pick what {first.name()} should draw from." }
+
 pub fn doing(forecast: Forecast, now: Turn?) -> Text {
   turn = now else {
     plots = forecast.watered().size.with_noun("plot", "plots")
@@ -61,6 +63,7 @@ pub fn doing(forecast: Forecast, now: Turn?) -> Text {
 }
 
 pub const round_has_begun = "The round has begun. Work starts again at dawn."
+pub const nothing_to_pick = "Pick a channel or a plot."
 pub const changed_elsewhere = "That wasn't done, since the oasis has changed in another tab."
 pub const new_camp = "Your saved oasis couldn't be read, so this is a new camp."
 
@@ -104,7 +107,7 @@ fn obstacle(cause: Obstacle) -> Text {
     :feeds_channels => "Clear a branch from its far end."
     :feeds_plots => "A plot still depends on that channel."
     :tends_plots => "That family still has plots to tend."
-    :has_no_sluice => "Pick a channel or a plot."
+    :has_no_sluice => nothing_to_pick
     :not_a_source => "It can't draw from there."
     :same_source => "It draws from there already."
     :circle => "The water would run in a circle."
@@ -157,7 +160,11 @@ pub fn offer(oasis: Oasis, work: Work, cell: Cell) -> Text {
     :plant_palm => "Plant a palm here"
     :raise_house => "Build a house here"
     :clear => return "Clear this square."
-    :draw_from(source) => "Make {cell.name()} draw from {source_name(oasis.layout, source)}"
+    :draw_from(source) => match oasis.layout.plot_at(cell) {
+      none => "Make {cell.name()} draw from {source_name(oasis.layout, source)}"
+      some(plot) if plot.set_to == source => "Let the keeper choose the channel for {cell.name()}"
+      else => "Set {cell.name()} to draw from {source.name()}"
+    }
   }
 
   "{deed}, for {oasis.price(work)} baskets."

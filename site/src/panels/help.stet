@@ -2,6 +2,7 @@ import widgets/dialog
 import widgets/shortcuts
 import ../hand { Tool }
 import ../keys
+import ../rules/oasis { sluice_price }
 import ../rules/rota { fill_minutes }
 import ../words
 
@@ -40,8 +41,20 @@ pub view Help(on.close) {
           if tool.work is not none { <li>{words.advice(tool.work)}</li> }
         }
       </ul>
+      <h3>"Sluices"</h3>
+      <p>
+        "{words.sluice_advice} Each change costs {sluice_price} baskets. To think again, pick the first square once more, or press Escape."
+      </p>
+      <ul>
+        <li>
+          "A channel may draw from the spring or a channel beside it, but not from its own branch. The whole branch moves with it, and the keeper takes it first at its new fork. So a short cut saves filling, and the long way stays shut."
+        </li>
+        <li>
+          "A plot takes the shortest route, unless you set it to a channel. It then stays set, and that channel can't be cleared. Pick the same channel for it again to give the choice back to the keeper."
+        </li>
+      </ul>
       <h3>"Keys"</h3>
-      <p>"Tab to the map, move with the arrow keys, and press Enter to build."</p>
+      <p>"Tab to the map, move with the arrow keys, and press Enter to build or to pick."</p>
       <shortcuts.Sheet commands={keys.commands}/>
       <button class="primary" on.click={on.close()}>"Back to the oasis"</button>
     </div>

@@ -17,7 +17,7 @@
 
 .tools {
   display: grid;
-  grid-template-columns: repeat(9, minmax(0, 5.5rem));
+  grid-template-columns: repeat(10, minmax(0, 5.5rem));
   justify-content: center;
   gap: 0.5rem;
 }

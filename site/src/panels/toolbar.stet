@@ -5,6 +5,7 @@ import ../game
 import ../hand { Tool }
 import ../point { Point }
 import ../rules/cell { Cell }
+import ../rules/oasis { sluice_price }
 import ../scene/garden { Rows }
 import ../scene/house { Dwelling }
 import ../scene/palm { Palm, Stance }
@@ -13,7 +14,8 @@ import ../words
 pub view Toolbar() {
   live hint = match hand.pointed {
     some(cell) => preview(cell)
-    none if day.phase == :dawn => words.advice(hand.tool.work)
+    none if hand.first_pick is some(first) => words.second_pick(first)
+    none if day.phase == :dawn => hand.tool.advice()
     none => words.round_has_begun
   }
 
@@ -38,8 +40,11 @@ pub view Toolbar() {
 fn preview(cell: Cell) -> Text {
   here = words.place(game.oasis.layout, game.forecast, cell)
   if day.phase != :dawn { return here }
-  work = hand.tool.work else return here
-  next = game.oasis.after(work, cell) catch refusal {
+  if hand.first_pick == cell { return "{words.second_pick(cell)} {here}" }
+  (work, place) = hand.work_on(cell) else return here
+  next = game.oasis.after(work, place) catch refusal {
+    // A sluice's refusal is about the first pick, and not the square that `here` describes.
+    if place != cell { return words.refusal(refusal) }
     return match refusal {
       :blocked(:rock | :occupied) => here
       :takes_shade(_) | :changes_route(_) => words.refusal(refusal)  // There's no room for both.
@@ -47,17 +52,17 @@ fn preview(cell: Cell) -> Text {
     }
   }
 
-  "{words.offer(game.oasis, work, cell)} {words.effects(game.forecast, next.forecast())}"
+  "{words.offer(game.oasis, work, place)} {words.effects(game.forecast, next.forecast())}"
 }
 
 view ToolButton(tool: Tool) {
-  live price = tool.work.map(work => game.oasis.price(work)) else 0
+  live price = if tool == :sluice { sluice_price } else { tool.work.map(work => game.oasis.price(work)) else 0 }
 
   <button
     id="tool-{tool.name}"
     class="plain tool"
     aria-pressed={hand.tool == tool}
-    data-tip={words.advice(tool.work)}
+    data-tip={tool.advice()}
     data-tip-keys="Key {Int(tool) + 1}"
     on.click={hand.pick_up(tool)}
   >
@@ -73,9 +78,14 @@ view ToolButton(tool: Tool) {
 
 view Picture(tool: Tool) {
   match tool.work {
-    none => <Icon name={icons.eye}/>
+    none if tool == :look => <Icon name={icons.eye}/>
     some(:clear) => <Icon name={icons.shovel}/>
-    some(:draw_from(_)) => {}
+    none | some(:draw_from(_)) => <svg viewBox="-40 -34 80 60" aria-hidden="true" stroke-linecap="round">
+      <path d="M-26-15L26 15" stroke="#d9b67e" stroke-width="18"/>
+      <path d="M-26-15L0 0" stroke="#2fb4d2" stroke-width="9"/>
+      <path d="M-13-11L13-26V-4L-13 11Z" fill="#b5552b"/>
+      <path d="M-14 12V-17M14-4V-31" stroke="#5c3a1e" stroke-width="4"/>
+    </svg>
     some(:dig) => <svg viewBox="-40 -30 80 60" aria-hidden="true" stroke-linecap="round">
       <path d="M-26-15L26 15M0 0L-22 13" stroke="#d9b67e" stroke-width="18"/>
       <path d="M-26-15L26 15M0 0L-22 13" stroke="#2fb4d2" stroke-width="9"/>

@@ -38,6 +38,7 @@ pub view Squares() {
         role="button"
         tabindex={if cell == @tab_stop { 0 } else { -1 }}
         aria-label="{cell.name()}: {words.place(game.oasis.layout, game.forecast, cell)}"
+        aria-pressed={if hand.first_pick == cell { true } else { none }}
         on.pointermove={hand.point_at(cell)}
         on.focus={
           @tab_stop = cell
@@ -50,6 +51,7 @@ pub view Squares() {
       />
     }
     if hand.pointed is some(cell) { <Cursor cell={cell} kind="pointed"/> }
+    if hand.first_pick is some(cell) { <Cursor cell={cell} kind="picked"/> }
     <Cursor cell={@tab_stop} kind="keyboard"/>
   </g>
 }
@@ -66,13 +68,21 @@ view Cursor(cell: Cell, kind: Literal) {
   />
 }
 
-// Marks the cells that suit the tool in hand.
+// Marks the cells that suit the tool in hand, or those that a sluice's first pick may draw from.
 pub view Marks() {
-  live suitable = all_cells.filter(cell => is_marked(game.oasis.layout, hand.tool.work, cell))
+  live suitable = match hand.first_pick {
+    some(first) => first.neighbors().filter(source => may_draw_from(first, source))
+    none => all_cells.filter(cell => is_marked(game.oasis.layout, hand.tool.work, cell))
+  }
 
   for cell in @suitable key cell {
     <rect class="mark" transform={lying_at(cell)} x="-44" y="-44" width="88" height="88" rx="10"/>
   }
+}
+
+fn may_draw_from(cell: Cell, source: Cell) -> Bool {
+  _ = game.oasis.after(:draw_from(source), cell) catch _ { return false }
+  true
 }
 
 // A house suits nearly every cell, and a new crop nearly every plot, so marks wouldn't help there.
