@@ -69,7 +69,8 @@ test "the keyboard can pick a tool, move, build and undo" {
   tab = open_tab("/")
   tab.focus(css("#cell-E5"))
   for key in ["2", "right", "right", "up", "enter"] { tab.press(key) }
-  expect about(tab, "G4") == "G4: A channel that stays shut today, and so costs no time."
+  expect about(tab, "G4")
+    == "G4: A channel that stays shut today, and so costs no time. Draws from F4."
   tab.press("z")
   expect about(tab, "G4") == "G4: Sand."
 }

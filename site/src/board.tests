@@ -37,7 +37,7 @@ test "the board marks each turn in its family's color" {
 test "a channel costs time only once it leads to a plot" {
   tab = open_tab("/")
   use(tab, "channel", "G4 G3")
-  expect about(tab, "F4") == "F4: A channel, which fills from 01:36 to 01:51."
+  expect about(tab, "F4") == "F4: A channel, which fills from 01:36 to 01:51. Draws from E4."
   expect text(tab, "#filling b") == "1 h 30 min"
   use(tab, "barley", "H3")
   expect text(tab, "#filling b") == "2 h" and text(tab, "#total b") == "24 h"

@@ -21,7 +21,8 @@ test "the plots that are shown as dry are watered the next day, even after a rel
   oasis = thirsty_oasis()
   tab = open_game(oasis)
   plots = oasis.layout.plots.map(plot => plot.cell.name())
-  dry = plots.filter(name => about(tab, name).ends_with("Dry today, and promised water tomorrow."))
+  promise = "Dry today, and promised water tomorrow. Draws from"
+  dry = plots.filter(name => about(tab, name).contains(promise))
   expect dry.size > 1 and tab.count(css(".drop-waiting")) == dry.size
   expect text(tab, "#shortage").starts_with("Water is short. {dry.size} plots must wait")
   expect text(tab, "#total b") == "24 h"

@@ -115,17 +115,14 @@ fn obstacle(cause: Obstacle) -> Text {
 }
 
 pub fn place(layout: Layout, forecast: Forecast, cell: Cell) -> Text {
-  if forecast.garden_at(cell) is some(found) { return garden(found) }
+  if forecast.garden_at(cell) is some(found) { return "{garden(found)} {gate(layout, found.plot)}" }
   if layout.house_at(cell) is some(house) {
     return "The {house.family.title} house. They tend {layout.plots_of(house.family)} of a possible {plots_per_family} plots."
   }
 
-  if forecast.fillings().first_where(turn => turn.job.channel.cell == cell) is some(turn) {
-    return "A channel, which fills from {clock(turn.start)} to {clock(turn.end())}."
-  }
-
-  if layout.network.has(cell) {
-    return "A channel that stays shut today, and so costs no time."
+  if layout.network.channel_at(cell) is some(found) {
+    source = source_name(layout, layout.network.source_of(found))
+    return "{channel(forecast, cell)} Draws from {source}."
   }
 
   match layout.land.ground(cell) {
@@ -134,6 +131,19 @@ pub fn place(layout: Layout, forecast: Forecast, cell: Cell) -> Text {
     :rock => "Rock."
     :spring => "The spring."
   }
+}
+
+fn channel(forecast: Forecast, cell: Cell) -> Text {
+  turn = forecast.fillings().first_where(it => it.job.channel.cell == cell) else {
+    return "A channel that stays shut today, and so costs no time."
+  }
+
+  "A channel, which fills from {clock(turn.start)} to {clock(turn.end())}."
+}
+
+fn gate(layout: Layout, plot: Plot) -> Text {
+  source = layout.gate_of(plot)?.cell.name() else panic("a plot has no channel to draw from")
+  if plot.set_to is none { "Draws from {source}." } else { "Set to draw from {source}." }
 }
 
 fn source_name(layout: Layout, source: Cell) -> Text {

@@ -52,6 +52,9 @@ pub view Help(on.close) {
         <li>
           "A plot takes the shortest route, unless you set it to a channel. It then stays set, and that channel can't be cleared. Pick the same channel for it again to give the choice back to the keeper."
         </li>
+        <li>
+          "Arrows show which way each channel runs, and an orange board marks a set plot's gate. Point at a channel or a plot with Look or Sluice to light its route."
+        </li>
       </ul>
       <h3>"Keys"</h3>
       <p>"Tab to the map, move with the arrow keys, and press Enter to build or to pick."</p>

@@ -12,7 +12,7 @@ import ./house { Dwelling }
 import ./projection { standing_at, tilt }
 import ./rock { Rock }
 import ./squares { Marks, Squares }
-import ./water { Channels, Course, Spring, Stream }
+import ./water { Channels, Course, Route, Sluices, Spring, Stream }
 
 const back_to_front: List<Cell> = all_cells.sorted_by(cell => cell.column + cell.row)
 
@@ -30,8 +30,12 @@ pub view Scene() {
         for garden in game.forecast.gardens key garden.plot.cell { <Bed garden={garden}/> }
         if day.phase == :dawn { <Marks/> }
         <Channels rota={game.oasis.rota}/>
+        if hand.tool is :look | :sluice and hand.pointed is some(cell) {
+          <Route layout={@layout} cell={cell}/>
+        }
         <Course network={@layout.network} turns={game.forecast.round.turns}/>
         if day.turn is some(turn) { <Stream network={@layout.network} turn={turn}/> }
+        <Sluices layout={@layout}/>
         <Spring cell={@layout.network.spring}/>
       </g>
       <Shadows layout={@layout}/>

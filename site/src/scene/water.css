@@ -13,3 +13,8 @@ path, .stones, .ring { fill: none; stroke-linecap: round; stroke-linejoin: round
 .stream { stroke: var(--water); stroke-width: 27; }
 .stream.gate { stroke-width: 14; }
 .glints { stroke: #e4fbff; stroke-width: 5; stroke-dasharray: 14 30; }
+
+#route { stroke: #ffd23f; stroke-width: 40; }
+.arrows { fill: var(--ink); stroke: #fffaf0; stroke-width: 6; paint-order: stroke; }
+.set-gate .frame { stroke: var(--ink); stroke-width: 24; }
+.set-gate .board { stroke: #f0602c; stroke-width: 15; }

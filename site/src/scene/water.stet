@@ -2,8 +2,9 @@
 import ../day
 import ../rules/network { Network }
 import ../rules/round { Job, Turn }
-import ../point { line }
+import ../point { Point, line, polygon }
 import ../rules/cell { Cell }
+import ../rules/layout { Layout }
 import ../rules/rota { Rota }
 import ./projection { lying_at, middle }
 
@@ -26,6 +27,49 @@ const to_bed = 0.6
 
 fn stretch(from: Cell, to: Cell, fraction: F64) -> Text {
   line([middle(from), middle(from).toward(middle(to), fraction)])
+}
+
+// An arrow in each channel points downstream, and a board stands in the gate of each set plot.
+pub view Sluices(layout: Layout) {
+  network = layout.network
+
+  <path
+    class="arrows"
+    d={network.channels.map(channel => arrow(network.source_of(channel), channel.cell)).join("")}
+  />
+  for plot in layout.plots {
+    if plot.set_to is some(chosen) {
+      <g class="set-gate" id="gate-{plot.cell.name()}">
+        <path class="frame" d={board(chosen, plot.cell)}/>
+        <path class="board" d={board(chosen, plot.cell)}/>
+      </g>
+    }
+  }
+}
+
+fn arrow(from: Cell, to: Cell) -> Text {
+  polygon([beside(from, to, 0.6, -0.12), beside(from, to, 0.98, 0.0), beside(from, to, 0.6, 0.12)])
+}
+
+fn board(from: Cell, to: Cell) -> Text {
+  line([beside(from, to, 0.42, -0.18), beside(from, to, 0.42, 0.18)])
+}
+
+// A point that's part of the way from one cell to the next, and off to one side. Both are in cells.
+fn beside(from: Cell, to: Cell, along: F64, aside: F64) -> Point {
+  across = Point(middle(from).y - middle(to).y, middle(to).x - middle(from).x)
+  middle(from).toward(middle(to), along).plus(across.times(aside))
+}
+
+// Lights the way from the spring to a channel or a plot.
+pub view Route(layout: Layout, cell: Cell) {
+  plot = layout.plot_at(cell)
+  found = if plot is some(it) { layout.gate_of(it) } else { layout.network.channel_at(cell) }
+  channel = found else return
+  way = [middle(layout.network.spring)] + channel.route.map(middle)
+  gate: Text = if plot is none { "" } else { stretch(channel.cell, cell, to_bed) }
+
+  <path id="route" d={line(way) + gate}/>
 }
 
 pub view Spring(cell: Cell) {
