@@ -53,13 +53,13 @@ test "between the picks, the map marks just the choices that are allowed" {
   tab = open_game(play(sprawling_oasis(), "bF8 dC4"))
   for (first, choices) in [("E7", "D7"), ("F8", "F7 E8"), ("C4", "D4"), ("D5", ""), ("C6", "D6")] {
     use(tab, "sluice", first)
-    expect squares(tab, ".mark") == choices
+    expect squares(tab, ".cursor-choice") == choices
     tab.press("escape")
   }
 
-  expect squares(tab, ".mark") == ""
+  expect squares(tab, ".cursor-choice") == ""
   use(tab, "sluice", "C4 D4 C4")
-  expect squares(tab, ".mark") == "C3"
+  expect squares(tab, ".cursor-choice") == "C3"
 }
 
 test "between the picks, pointing says what would change" {
@@ -93,7 +93,7 @@ test "a refusal for want of baskets or of water keeps the first pick" {
   use(poor, "roses", "G4")
   use(poor, "sluice", "C5 D5")
   expect newest_toast(poor) == "That costs 2 baskets. Open the spring to bring in a harvest. ×"
-  expect picked(poor) == "C5" and squares(poor, ".mark") == ""
+  expect picked(poor) == "C5" and squares(poor, ".cursor-choice") == ""
   poor.close()
 
   tab = open_game(oasis_with_no_time_for_a_detour())
@@ -101,7 +101,7 @@ test "a refusal for want of baskets or of water keeps the first pick" {
   expect newest_toast(tab)
     == "The keeper can't find room for every plot in today's and tomorrow's rounds. Save water elsewhere first. ×"
   expect picked(tab) == "G5"
-    and squares(tab, ".mark") == "F5"
+    and squares(tab, ".cursor-choice") == "F5"
     and totals(tab) == "515 baskets | 4 h"
 }
 

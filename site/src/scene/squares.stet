@@ -51,9 +51,22 @@ pub view Squares() {
       />
     }
     if hand.pointed is some(cell) { <Cursor cell={cell} kind="pointed"/> }
-    if hand.first_pick is some(cell) { <Cursor cell={cell} kind="picked"/> }
+    if hand.first_pick is some(cell) { <Choices first={cell}/> }
     <Cursor cell={@tab_stop} kind="keyboard"/>
   </g>
+}
+
+// Marks a sluice's first pick and what it may draw from, in front of anything that could hide them.
+view Choices(first: Cell) {
+  live sources = first.neighbors().filter(source => may_draw_from(first, source))
+
+  for source in @sources key source { <Cursor cell={source} kind="choice"/> }
+  <Cursor cell={first} kind="picked"/>
+}
+
+fn may_draw_from(cell: Cell, source: Cell) -> Bool {
+  _ = game.oasis.after(:draw_from(source), cell) catch _ { return false }
+  true
 }
 
 view Cursor(cell: Cell, kind: Literal) {
@@ -68,21 +81,13 @@ view Cursor(cell: Cell, kind: Literal) {
   />
 }
 
-// Marks the cells that suit the tool in hand, or those that a sluice's first pick may draw from.
+// Marks the cells that suit the tool in hand.
 pub view Marks() {
-  live suitable = match hand.first_pick {
-    some(first) => first.neighbors().filter(source => may_draw_from(first, source))
-    none => all_cells.filter(cell => is_marked(game.oasis.layout, hand.tool.work, cell))
-  }
+  live suitable = all_cells.filter(cell => is_marked(game.oasis.layout, hand.tool.work, cell))
 
   for cell in @suitable key cell {
     <rect class="mark" transform={lying_at(cell)} x="-44" y="-44" width="88" height="88" rx="10"/>
   }
-}
-
-fn may_draw_from(cell: Cell, source: Cell) -> Bool {
-  _ = game.oasis.after(:draw_from(source), cell) catch _ { return false }
-  true
 }
 
 // A house suits nearly every cell, and a new crop nearly every plot, so marks wouldn't help there.
