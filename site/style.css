@@ -34,7 +34,8 @@ dialog li + li { margin-top: 0.3rem; }
 .scene { display: block; margin: auto; overflow: visible; }
 .window { fill: #4a2c18; }
 
-.palm { transition: opacity 0.2s; }
+.palm, .crown { transition: opacity 0.2s; }
+.faded-crowns .crown { opacity: 0.2; }
 .in-the-way .palm { opacity: 0.2; }
 
 .sprouting { animation: sprout 0.5s cubic-bezier(0.3, 1.4, 0.6, 1); }

@@ -44,6 +44,21 @@ test "pointing at a cell says what the work would change" {
     == "Sow barley here, for 10 baskets. Harvest: 15 → 19. Filling: 1 h 30 min → 1 h 45 min. To spare: 18 h 10 min → 16 h 58 min."
 }
 
+test "the palms' crowns fade for work on the ground, and while the water runs" {
+  tab = open_tab("/")
+  for tool in "look channel barley roses melons palm house clear sluice".words() {
+    use(tab, tool, "")
+    expect tab.count(css(".faded-crowns .crown"))
+      == if tool is "channel" | "clear" | "sluice" { 3 } else { 0 }
+  }
+
+  use(tab, "look", "")
+  tab.click("Open the spring")
+  expect tab.count(css(".faded-crowns .crown")) == 3
+  tab.click("Skip to dawn")
+  expect tab.count(css(".faded-crowns .crown")) == 0
+}
+
 test "a double click plants two palms, and doesn't zoom the map" {
   set_time_limit(120s)
   tab = open_tab("/")

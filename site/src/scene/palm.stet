@@ -29,7 +29,7 @@ pub view Palm(stance: Stance) {
         stroke-width="4"
         stroke-dasharray="1 3.5"
       />
-      <g transform="translate(2.5 -48)">
+      <g class="crown" transform="translate(2.5 -48)">
         <path d={back_fronds} fill="#27633d"/>
         <path d="M-3 5v2M4 5v3" stroke="#e08a26" stroke-width="5" stroke-linecap="round"/>
         <path d={middle_fronds} fill="#3d8a48"/>
