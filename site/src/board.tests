@@ -34,6 +34,12 @@ test "the board marks each turn in its family's color" {
     .starts_with("Amrani barley, in 20% shade. Needs 48 min, and gets 4 h 9 min at 01:51.")
 }
 
+test "every hour is on a plate that's drawn over the shadow" {
+  tab = open_tab("/")
+  expect text(tab, "#shadow ~ .hour-plate + .hour").replace(" |", "")
+    == "6 7 8 9 10 11 12 13 14 15 16 17 18 18 20 22 0 2 4 6"
+}
+
 test "a channel costs time only once it leads to a plot" {
   tab = open_tab("/")
   use(tab, "channel", "G4 G3")

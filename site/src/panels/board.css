@@ -10,6 +10,10 @@ svg { display: block; flex: none; width: 100%; max-width: 26rem; margin-inline: 
 
 .tick { stroke: var(--ink); }
 text { fill: var(--ink); font: 600 13px var(--font-heading); text-anchor: middle; dominant-baseline: central; }
+
+/* The shadow passes under each hour's plate, which is the color of the board. */
+.hour-plate { fill: #efd9ab; }
+
 .initial { fill: #fff; font-size: 11px; pointer-events: none; }
 .caption { fill: var(--faint-ink); font-size: 12px; font-style: italic; font-weight: 400; }
 

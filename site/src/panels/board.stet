@@ -27,8 +27,8 @@ pub view Board(minute: F64) {
     <g on.pointerleave={hand.point_at(none)}>
       for i, turn in game.forecast.round.turns key i { <Sector turn={turn}/> }
     </g>
-    for band in Band.all { <Hours band={band}/> }
     <Shadow minute={minute}/>
+    for band in Band.all { <Hours band={band}/> }
     <circle r="9" fill="#8a5a24"/>
     <circle cy="-2" r="7" fill="#f0c463"/>
   </svg>
@@ -64,7 +64,8 @@ view Hours(band: Band) {
     />
     if band == :sun or hour % 2 == 0 {
       at = band.point(band.outer + 15.0, minute)
-      <text x={at.x} y={at.y}>"{words.hour(minute)}"</text>
+      <circle class="hour-plate" cx={at.x} cy={at.y} r="9"/>
+      <text class="hour" x={at.x} y={at.y}>"{words.hour(minute)}"</text>
     }
   }
 }
