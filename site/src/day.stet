@@ -33,8 +33,9 @@ pub fn open_or_pause() {
   @phase = if @phase == :flowing { :paused } else { :flowing }
 }
 
+// At dawn, this opens the spring and passes the whole day.
 pub fn finish() {
-  if @phase == :dawn { return }
+  if @phase == :dawn { open_or_pause() }
   aim = game.oasis.goal()
   if not game.end_day() { return }
   if aim is some(goal) and game.oasis.goal() != goal { celebrate(goal) }

@@ -64,11 +64,30 @@ test "a pause holds the shadow" {
   expect text(tab, "#day") == "Day 2"
 }
 
-test "skipping twice ends just one day" {
+test "each skip ends just one day" {
   tab = opened_for(1s)
   tab.click("Skip to dawn")
-  tab.press("s")
+  wait(20s)
   expect text(tab, "#day, #baskets") == "Day 2 | 55 baskets"
+  tab.press("s")
+  wait(20s)
+  expect text(tab, "#day, #baskets, #clock") == "Day 3 | 70 baskets | 06:00"
+}
+
+test "days can be skipped without opening the spring" {
+  tab = open_tab("/")
+  for _ in 0..2 { tab.click("Skip to dawn") }
+  expect text(tab, "#day, #baskets") == "Day 3 | 70 baskets"
+}
+
+test "a day that's skipped from dawn meets its goal, and ends Undo and a sluice's first pick" {
+  tab = open_tab("/")
+  use(tab, "barley", "E3 G4 D7")
+  use(tab, "sluice", "C5")
+  tab.click("Skip to dawn")
+  expect tab.has_text(css(".toast"), "A garden! The goal is met")
+  expect text(tab, "#day, #baskets") == "Day 2 | 57 baskets"
+  expect tab.is_disabled("Undo") and tab.count(css(".cursor-picked")) == 0
 }
 
 test "a round that has begun can't be changed, and nor can yesterday" {

@@ -98,8 +98,7 @@ test "nothing that a tab does can change a saved game that it hasn't shown" {
   expect tab.stored(:local, "oasis") == newer
 
   // A tab that has tried to save has caught up, and can play on.
-  tab.press("s")
-  if text(tab, "#day") == "Day 1" { pass_day(tab) }
+  if text(tab, "#day") == "Day 1" { tab.press("s") }
   pass_day(tab)
   expect text(tab, "#day, #baskets") == "Day 4 | 85 baskets"
 }

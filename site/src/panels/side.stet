@@ -29,6 +29,6 @@ view Controls() {
         :paused => { <Icon name={icons.play}/> "Go on" }
       }
     </button>
-    <button disabled={day.phase == :dawn} on.click={day.finish()}>"Skip to dawn"</button>
+    <button on.click={day.finish()}>"Skip to dawn"</button>
   </div>
 }
