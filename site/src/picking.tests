@@ -1,6 +1,6 @@
 // Setting a sluice on the page, by its two picks.
 import json
-import test_tabs { BrowserTab, css, open_tab }
+import test_tabs { BrowserTab, css, open_tab, role, wait }
 import ./helpers { open_game, open_on_phone, text, use }
 import ./rules/cell { all_cells }
 import ./rules/plans { after_moves, oasis_with_no_time_for_a_detour, play, sprawling_oasis }
@@ -10,13 +10,18 @@ with test_tabs
 
 // The squares that something is drawn on.
 fn squares(tab: BrowserTab, selector: Str) -> Text {
+  if tab.count(css(selector)) == 0 { return "" }
   all_cells
     .filter(cell => tab.count(css("{selector}[transform='{lying_at(cell)}']")) > 0)
     .map(cell => cell.name())
     .join(" ")
 }
 
-fn picked(tab: BrowserTab) -> Text { squares(tab, ".cursor-picked") }
+fn picked(tab: BrowserTab) -> Text {
+  if tab.count(css(".cursor-picked")) == 0 { return "" }
+  place = tab.attribute(css(".cursor-picked"), "transform")
+  all_cells.first_where(cell => place == lying_at(cell))?.name() else panic("it's off the map")
+}
 
 fn totals(tab: BrowserTab) -> Text { text(tab, "#baskets, #filling b") }
 
@@ -165,6 +170,20 @@ test "a sluice can be set by keyboard, by mouse and by touch" {
   tab.focus(css("#cell-F3"))
   for key in ["1", "9", "enter", "escape", "space", "down", "enter"] { tab.press(key) }
   expect text(tab, "#baskets") == "34 baskets"
+}
+
+test "Escape still closes a tooltip and a dialog" {
+  set_time_limit(120s)
+  tab = open_tab("/")
+  tab.resize(1280, 800)
+  tab.hover(css("#tool-sluice"))
+  wait(1s)
+  expect tab.has_text(role(:tooltip), "Key 9")
+  tab.press("escape")
+  expect not tab.is_visible(role(:tooltip))
+  tab.click("How to play")
+  tab.press("escape")
+  expect tab.count(css("dialog")) == 0
 }
 
 test "the help explains sluices" {

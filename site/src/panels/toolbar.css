@@ -58,6 +58,10 @@ svg { height: 100%; max-width: 100%; }
 
 .price.too-dear { background: #e6ddcd; color: #a02c1c; }
 
+@media (40rem < width < 66rem) {
+  .tools { gap: 0.25rem; }
+}
+
 @media (max-width: 40rem) {
   .tools { grid-template-columns: repeat(5, minmax(0, 1fr)); }
   #hint { height: 3.75rem; font-size: 0.85rem; }
