@@ -42,8 +42,7 @@ pub fn advice(work: Work?) -> Text {
   }
 }
 
-pub const sluice_advice =
-  "A sluice changes where water comes from. Pick a channel or a plot, and then the square beside it that it should draw from."
+pub const sluice_advice = "A sluice changes where water comes from. Pick a channel or a plot, and then the square beside it that it should draw from."
 
 pub fn second_pick(first: Cell) -> Text { "Now pick what {first.name()} should draw from." }
 
@@ -134,9 +133,8 @@ pub fn place(layout: Layout, forecast: Forecast, cell: Cell) -> Text {
 }
 
 fn channel(forecast: Forecast, cell: Cell) -> Text {
-  turn = forecast.fillings().first_where(it => it.job.channel.cell == cell) else {
-    return "A channel that stays shut today, and so costs no time."
-  }
+  turn = forecast.fillings().first_where(it => it.job.channel.cell == cell)
+    else return "A channel that stays shut today, and so costs no time."
 
   "A channel, which fills from {clock(turn.start)} to {clock(turn.end())}."
 }

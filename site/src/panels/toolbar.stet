@@ -56,7 +56,11 @@ fn preview(cell: Cell) -> Text {
 }
 
 view ToolButton(tool: Tool) {
-  live price = if tool == :sluice { sluice_price } else { tool.work.map(work => game.oasis.price(work)) else 0 }
+  live price = if tool == :sluice {
+    sluice_price
+  } else {
+    tool.work.map(work => game.oasis.price(work)) else 0
+  }
 
   <button
     id="tool-{tool.name}"
@@ -80,7 +84,11 @@ view Picture(tool: Tool) {
   match tool.work {
     none if tool == :look => <Icon name={icons.eye}/>
     some(:clear) => <Icon name={icons.shovel}/>
-    none | some(:draw_from(_)) => <svg viewBox="-40 -34 80 60" aria-hidden="true" stroke-linecap="round">
+    none | some(:draw_from(_)) => <svg
+      viewBox="-40 -34 80 60"
+      aria-hidden="true"
+      stroke-linecap="round"
+    >
       <path d="M-26-15L26 15" stroke="#d9b67e" stroke-width="18"/>
       <path d="M-26-15L0 0" stroke="#2fb4d2" stroke-width="9"/>
       <path d="M-13-11L13-26V-4L-13 11Z" fill="#b5552b"/>

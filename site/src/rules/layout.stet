@@ -2,7 +2,7 @@
 import json { Json }
 import ./cell { Cell }
 import ./land { Land }
-import ./network { Channel, Network }
+import ./network { Channel, Network, only_redirects }
 import ./plot { Crop, Family, Plot, Shade, most_palms, shade_per_neighbor, shade_per_palm }
 import ./rota { Thirst }
 
@@ -221,6 +221,11 @@ pub fn Layout.after(self, work: Work, cell: Cell) -> Layout {
       and every it in result.network.channels { it.cell == cell or @network.channels.has(it) }
   }
 
+  // The exception is a channel's sluice, which reroutes that channel's branch.
+  claim if succeeds and work is :draw_from(_) and @network.has(cell) {
+    only_redirects(cell, @network, result.network)
+  }
+
   claim if succeeds {
     result.land == @land and result.network.spring == @network.spring
   }
@@ -232,6 +237,11 @@ pub fn Layout.after(self, work: Work, cell: Cell) -> Layout {
         if plot.cell == was.cell { plot.family == was.family and plot.palms >= was.palms }
       }
     }
+  }
+
+  // Only its own sluice changes what a plot is set to, and a new plot isn't set.
+  claim if succeeds and work is not :draw_from(_) {
+    every plot in result.plots { plot.set_to == @plot_at(plot.cell)?.set_to }
   }
 
   if work is :draw_from(_) and not @has_sluice(cell) { fail Obstacle.has_no_sluice }

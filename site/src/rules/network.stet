@@ -1,6 +1,8 @@
 // The channels, which branch from the spring like a tree.
 import ./cell { Cell }
 
+part proofs/network
+
 // One cell's length of channel. Its route is every channel that water runs through on the way from
 // the spring, ending with this one. A channel's branch is all those that have it on their route.
 pub data Channel { cell: Cell, route: List<Cell> }
@@ -58,6 +60,16 @@ pub spec fn runs_downstream(channels: [Channel]) -> Bool {
         any earlier in 0..at + 1 { channels[earlier].cell == feeder }
       }
     }
+  }
+}
+
+// However the sluices are set, no route comes to the same channel twice.
+pub proof fn never_runs_in_a_circle(network: Network, channel: Channel) {
+  require network.channels.has(channel)
+  claim every later in 0..channel.route.size {
+    every earlier in 0..later { channel.route[earlier] != channel.route[later] }
+  } by {
+    feeder_at(network, channel, later)
   }
 }
 
@@ -156,19 +168,97 @@ pub fn Network.channel_at(self, cell: Cell) -> Channel? {
 // Makes the channel on a cell draw from `source`, and its whole branch moves with it. Returns false
 // if there's no such channel, or if the source has no water, isn't beside it or is in that branch.
 pub fn Network.redirect(edit self, cell: Cell, source: Cell) -> Bool {
+  claim if result { @draws_from(cell, source) } else { identical(self, old self) }
+  claim result
+    == ((old self).has(cell)
+      and (old self).has_water(source)
+      and cell.touches(source)
+      and not (old self).is_in_branch(source, cell))
+
+  claim only_redirects(cell, old self, self)
+
   head = @channel_at(cell) else return false
-  if not @has_source(cell, source) or @is_in_branch(source, cell) { return false }
 
-  way = (@channel_at(source)?.route else []) + [cell]
-  rest = @channels.filter(channel => not channel.route.has(cell))
-  branch = @channels
-    .filter(channel => channel.route.has(cell))
-    .map(channel => Channel { cell: channel.cell, route: way + channel.route[head.route.size..] })
-
-  // It goes where a new channel would, which is straight after its source.
-  at = if rest.find_where(channel => channel.cell == source) is some(fork) { fork + 1 } else { 0 }
-  @channels = rest[..at] + branch + rest[at..]
+  // Once the branch is cut off, it has no water of its own to draw from.
+  var trunk = @without_branch(cell)
+  if not trunk.dig(cell, source) { return false }
+  trunk.graft(@below(head))
+  self = trunk
   true
+}
+
+// No channel comes or goes, each of the others keeps its source, and only this branch is rerouted.
+pub spec fn only_redirects(head: Cell, was: Network, now: Network) -> Bool {
+  now.spring == was.spring
+    and (every channel in now.channels { was.has(channel.cell) })
+    and every channel in was.channels {
+      now.has(channel.cell)
+        and (channel.cell == head or now.draws_from(channel.cell, was.source_of(channel)))
+        and (channel.route.has(head) or now.channels.has(channel))
+    }
+}
+
+fn Network.without_branch(self, head: Cell) -> Network {
+  claim result.spring == @spring
+  claim every channel in @channels { channel.route.has(head) or result.channels.has(channel) }
+  claim every channel in result.channels { @channels.has(channel) and not channel.route.has(head) }
+
+  Network { spring: @spring, channels: @channels.filter(channel => not channel.route.has(head)) }
+}
+
+// All that a channel feeds, as if that channel were their spring.
+fn Network.below(self, head: Channel) -> Network {
+  proved require @channels.has(head)
+  claim result.spring == head.cell
+  claim every channel in @channels {
+    if is_fed_by(channel, head) { result.draws_from(channel.cell, @source_of(channel)) }
+  }
+
+  claim every it in result.channels {
+    any channel in @channels { channel.cell == it.cell and is_fed_by(channel, head) }
+  }
+
+  fed = @channels.filter(channel => is_fed_by(channel, head))
+  prove every it in fed {
+    it.route.size > head.route.size
+      and it.route[..head.route.size] == head.route
+      and every cell: Cell {
+        it.route[head.route.size..].has(cell) == (it.route.has(cell) and not head.route.has(cell))
+      }
+  } by {
+    splits_at(self, head, it)
+  }
+
+  channels = fed.map(it => Channel { cell: it.cell, route: it.route[head.route.size..] })
+  proof fed_is_unbroken(@channels, head)
+  proof cutting_breaks_no_branch(channels, fed, head.route)
+  proof fed_runs_downstream(self, head, fed)
+  proof cutting_leaves_a_tree(channels, fed, head)
+  Network { spring: head.cell, channels }
+}
+
+fn is_fed_by(channel: Channel, head: Channel) -> Bool {
+  channel.cell != head.cell and channel.route.has(head.cell)
+}
+
+// Joins on a network whose spring is one of these channels.
+fn Network.graft(edit self, branch: Network) {
+  proved require @has(branch.spring)
+  proved require every channel in branch.channels { not @has_water(channel.cell) }
+  claim @spring == old @spring
+  claim every channel in old @channels { @channels.has(channel) }
+  claim every channel in branch.channels { @draws_from(channel.cell, branch.source_of(channel)) }
+  claim every channel in @channels { (old @channels).has(channel) or branch.has(channel.cell) }
+
+  at = @channels.find_where(it => it.cell == branch.spring) else panic("the branch has no head")
+  way = @channels[at].route
+  joined = branch.channels.map(it => Channel { cell: it.cell, route: way + it.route })
+  all = @channels[..at + 1] + joined + @channels[at + 1..]
+  prove is_grafted(all, @channels, at, branch.channels)
+  proof grafting_breaks_no_branch(all, self, at, branch)
+  proof grafting_runs_downstream(all, self, at, branch)
+  proof grafting_leaves_a_tree(all, self, at, branch)
+  @channels = all
 }
 
 // Whether `source` is the spring or a channel, and is beside the cell.

@@ -270,6 +270,14 @@ pub proof fn never_dry_twice(oasis: Oasis, plot: Plot) {
   served_means_a_full_turn(oasis.tomorrow(), plot)
 }
 
+// The harm that a sluice could do: water that comes by a channel which the player didn't choose.
+pub proof fn watered_only_as_set(oasis: Oasis, plot: Plot, chosen: Cell) {
+  require oasis.layout.plots.has(plot), plot.set_to == chosen
+  claim every turn in Round(oasis.rota).turns {
+    if turn.job.plot == plot.cell { turn.job.channel.cell == chosen }
+  }
+}
+
 proof fn served_means_a_full_turn(oasis: Oasis, plot: Plot) {
   claim if is_listed(oasis.layout, plot, oasis.rota.served) { has_full_turn(oasis, plot) }
 }

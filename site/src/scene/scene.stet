@@ -20,7 +20,13 @@ pub view Scene() {
   live layout = game.oasis.layout
   live shows_ground = day.phase != :dawn or hand.tool is :channel | :sluice | :clear
 
-  <svg class="scene" class.faded-crowns={@shows_ground} viewBox="-550 -120 1100 810" role="group" aria-label="The oasis">
+  <svg
+    class="scene"
+    class.faded-crowns={@shows_ground}
+    viewBox="-550 -120 1100 810"
+    role="group"
+    aria-label="The oasis"
+  >
     <g aria-hidden="true" pointer-events="none">
       <Backdrop/>
       <Cliffs/>
