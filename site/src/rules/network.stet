@@ -254,7 +254,6 @@ fn Network.graft(edit self, branch: Network) {
   way = @channels[at].route
   joined = branch.channels.map(it => Channel { cell: it.cell, route: way + it.route })
   all = @channels[..at + 1] + joined + @channels[at + 1..]
-  prove is_grafted(all, @channels, at, branch.channels)
   proof grafting_breaks_no_branch(all, self, at, branch)
   proof grafting_runs_downstream(all, self, at, branch)
   proof grafting_leaves_a_tree(all, self, at, branch)

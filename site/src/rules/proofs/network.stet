@@ -9,7 +9,6 @@ proof fn feeder_at(network: Network, channel: Channel, step: Int) {
   }
 
   prove channel.route.has(channel.route[step])
-  prove any feeder in network.channels { feeder.cell == channel.route[step] }
 }
 
 // The route to a channel that `head` feeds is head's own, and then a part that's all new.
@@ -20,10 +19,6 @@ proof fn splits_at(network: Network, head: Channel, channel: Channel) {
     channel.route[head.route.size..].has(cell)
       == (channel.route.has(cell) and not head.route.has(cell))
   }
-
-  never_runs_in_a_circle(network, channel)
-  prove channel.route.size >= head.route.size and channel.route[..head.route.size] == head.route
-  prove channel.route == head.route + channel.route[head.route.size..]
 }
 
 spec fn are_cut_from(channels: [Channel], fed: [Channel], head: Channel) -> Bool {
@@ -53,20 +48,6 @@ proof fn fed_is_unbroken(all: [Channel], head: Channel) {
   claim branches_are_unbroken(all.filter(channel => is_fed_by(channel, head)))
 }
 
-// A channel that's below `head` on the way to one that it feeds is fed by it too.
-proof fn feeder_is_fed(network: Network, head: Channel, channel: Channel, feeder: Channel) {
-  require network.channels.has(head), network.channels.has(channel), network.channels.has(feeder)
-  require is_fed_by(channel, head), channel.route.has(feeder.cell), not head.route.has(feeder.cell)
-  claim is_fed_by(feeder, head)
-
-  splits_at(network, head, channel)
-  if channel.route.find(feeder.cell) is some(step) {
-    prove step >= head.route.size
-    prove feeder.route == channel.route[..step + 1]
-    prove feeder.route[head.route.size - 1] == head.cell
-  }
-}
-
 proof fn fed_runs_downstream(network: Network, head: Channel, fed: [Channel]) {
   require network.channels.has(head), fed == network.channels.filter(it => is_fed_by(it, head))
   claim every at in 0..fed.size {
@@ -83,27 +64,12 @@ proof fn fed_runs_downstream(network: Network, head: Channel, fed: [Channel]) {
         is_fed_by(feeder, head)
       }
     }
-  } by {
-    feeder_is_fed(network, head, channel, feeder)
   }
 }
 
 proof fn cutting_leaves_a_tree(channels: [Channel], fed: [Channel], head: Channel) {
   require are_cut_from(channels, fed, head), routes_make_a_tree(fed)
   claim routes_make_a_tree(channels)
-
-  prove every at in 0..fed.size {
-    every other in 0..fed.size {
-      every step in 0..channels[at].route.size {
-        if channels[at].route[step] == channels[other].cell {
-          channels[other].route == channels[at].route[..step + 1]
-        }
-      }
-    }
-  } by {
-    prove fed[at].route[head.route.size + step] == fed[other].cell
-    prove fed[other].route == fed[at].route[..head.route.size + step + 1]
-  }
 }
 
 // `all` is the trunk's channels, with the branch's put in straight after the one at `at`.
@@ -172,16 +138,4 @@ proof fn grafting_leaves_a_tree(all: [Channel], trunk: Network, at: Int, branch:
   claim routes_make_a_tree(all)
 
   routes_are_apart(trunk, branch)
-  way = trunk.channels[at].route
-  prove every i in 0..all.size {
-    every j in 0..all.size {
-      every step in 0..all[i].route.size {
-        if all[i].route[step] == all[j].cell { all[j].route == all[i].route[..step + 1] }
-      }
-    }
-  } by {
-    cases at < i <= at + branch.channels.size
-    cases at < j <= at + branch.channels.size
-    cases step < way.size
-  }
 }
