@@ -92,6 +92,12 @@ test "between the picks, pointing says what would change" {
   }
 }
 
+test "the first pick's hint says what it draws from now" {
+  tab = open_game(after_moves(:cliff, "sC5-D5"))
+  use(tab, "sluice", "C5")
+  expect text(tab, "#hint") == "Now pick what C5 should draw from. Set to draw from D5."
+}
+
 test "a refusal for want of baskets or of water keeps the first pick" {
   poor = open_tab("/")
   use(poor, "melons", "E3")
@@ -145,6 +151,21 @@ test "another tab's change drops the first pick, and a tab that slept through it
   tab.store(:local, "oasis", newer, is_heard: is_heard)
   if not is_heard { use(tab, "sluice", "D5") }
   expect picked(tab) == "" and tab.stored(:local, "oasis") == newer
+}
+
+test "a first pick doesn't outlast an oasis that's replaced, erased or damaged by another tab" {
+  tab = open_game(sprawling_oasis())
+  use(tab, "sluice", "E7")
+  save: Text? = each(some(json.encode(after_moves(:gorge, ""))), none, some("damaged"))
+  is_heard = each(false, true)
+  always(
+    () => tab.count(css("#hint")) == 1,
+    () => {
+      tab.store(:local, "oasis", save, is_heard: is_heard)
+      if not is_heard or save == "damaged" { use(tab, "sluice", "D7") }
+    },
+  )
+  expect picked(tab) == "" and not text(tab, "#hint").starts_with("Now pick")
 }
 
 test "nothing is picked once the round has begun" {

@@ -1,7 +1,8 @@
 // What the page shows of where each channel and plot draws from.
 import test_tabs { BrowserTab, css }
 import ./helpers { about, open_game, pass_day, text, use }
-import ./rules/plans { after_moves, oasis_with_no_time_for_a_detour }
+import ./rules/cell { all_cells }
+import ./rules/plans { after_moves, saving_up, oasis_with_no_time_for_a_detour }
 
 with test_tabs
 
@@ -79,4 +80,19 @@ test "Look and Sluice light the route to a channel or a plot, and other tools do
   tab.focus(css("#cell-D5"))
   tab.press("2")
   expect tab.count(css("#route")) == 0
+}
+
+test "a sluice can move a branch that covers the whole map" {
+  set_time_limit(120s)
+  var oasis = after_moves(:crossing, "dE6")
+  while all_cells.last_where(cell => oasis.layout.allows(:dig, cell)) is some(next) {
+    oasis = saving_up(oasis, :dig, next)
+  }
+
+  expect oasis.layout.network.channels.size > 120
+  tab = open_game(oasis)
+  use(tab, "sluice", "F6 E6")
+  tab.reload()
+  expect about(tab, "F6").ends_with(" Draws from E6.")
+  expect drawn(tab, ".arrows").bytes.count(it => it == 'M') == oasis.layout.network.channels.size
 }

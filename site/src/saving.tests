@@ -122,6 +122,8 @@ test "a damaged save gives a new game" {
     (`"baskets":55`, `"baskets":9223372036854775807`),
     (`"day":2`, `"day":-7`),
     (`"source":{"column":2`, `"source":{"column":-9223372036854775807`),
+    (`"source":{"column":2,"row":2}`, `"source":{"column":3,"row":3}`),
+    (`"crop":"roses"`, `"crop":"roses","set_to":{"column":3,"row":3}`),
     ("bakkar", "amrani"),
     ("cliff", "crossing"),
   )

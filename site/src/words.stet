@@ -44,7 +44,10 @@ pub fn advice(work: Work?) -> Text {
 
 pub const sluice_advice = "A sluice changes where water comes from. Pick a channel or a plot, and then the square beside it that it should draw from."
 
-pub fn second_pick(first: Cell) -> Text { "Now pick what {first.name()} should draw from." }
+// A whole description would push the end of this out of sight on a phone.
+pub fn second_pick(layout: Layout, first: Cell) -> Text {
+  "Now pick what {first.name()} should draw from. {supply(layout, first)}"
+}
 
 pub fn doing(forecast: Forecast, now: Turn?) -> Text {
   turn = now else {
@@ -114,15 +117,12 @@ fn obstacle(cause: Obstacle) -> Text {
 }
 
 pub fn place(layout: Layout, forecast: Forecast, cell: Cell) -> Text {
-  if forecast.garden_at(cell) is some(found) { return "{garden(found)} {gate(layout, found.plot)}" }
+  if forecast.garden_at(cell) is some(found) { return "{garden(found)} {supply(layout, cell)}" }
   if layout.house_at(cell) is some(house) {
     return "The {house.family.title} house. They tend {layout.plots_of(house.family)} of a possible {plots_per_family} plots."
   }
 
-  if layout.network.channel_at(cell) is some(found) {
-    source = source_name(layout, layout.network.source_of(found))
-    return "{channel(forecast, cell)} Draws from {source}."
-  }
+  if layout.network.has(cell) { return "{channel(forecast, cell)} {supply(layout, cell)}" }
 
   match layout.land.ground(cell) {
     :sand => "Sand."
@@ -139,9 +139,15 @@ fn channel(forecast: Forecast, cell: Cell) -> Text {
   "A channel, which fills from {clock(turn.start)} to {clock(turn.end())}."
 }
 
-fn gate(layout: Layout, plot: Plot) -> Text {
-  source = layout.gate_of(plot)?.cell.name() else panic("a plot has no channel to draw from")
-  if plot.set_to is none { "Draws from {source}." } else { "Set to draw from {source}." }
+// Where the channel or the plot on a cell gets its water.
+fn supply(layout: Layout, cell: Cell) -> Text {
+  if layout.network.channel_at(cell) is some(found) {
+    return "Draws from {source_name(layout, layout.network.source_of(found))}."
+  }
+
+  plot = layout.plot_at(cell) else panic("there's no channel or plot here")
+  gate = layout.gate_of(plot)?.cell.name() else panic("a plot has no channel to draw from")
+  if plot.set_to is none { "Draws from {gate}." } else { "Set to draw from {gate}." }
 }
 
 fn source_name(layout: Layout, source: Cell) -> Text {
