@@ -39,7 +39,7 @@ pub view Sluices(layout: Layout) {
   />
   for plot in layout.plots {
     if plot.set_to is some(chosen) {
-      <g class="set-gate" id="gate-{plot.cell.name()}">
+      <g class="set-gate">
         <path class="frame" d={board(chosen, plot.cell)}/>
         <path class="board" d={board(chosen, plot.cell)}/>
       </g>
