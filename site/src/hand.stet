@@ -31,6 +31,17 @@ pub var first_pick: Cell? = none
 
 tested claim @first_pick is none or (@tool == :sluice and day.phase == :dawn)
 
+// The squares that the first pick would be allowed to draw from.
+pub live choices: List<Cell> = match @first_pick {
+  some(first) => first.neighbors().filter(source => may_draw_from(first, source))
+  none => []
+}
+
+fn may_draw_from(cell: Cell, source: Cell) -> Bool {
+  _ = game.oasis.after(:draw_from(source), cell) catch _ { return false }
+  true
+}
+
 pub live can_take_back = (game.can_undo or @first_pick is not none) and day.phase == :dawn
 
 pub fn pick_up(next: Tool) {

@@ -98,6 +98,27 @@ test "the first pick's hint says what it draws from now" {
   expect text(tab, "#hint") == "Now pick what C5 should draw from. Set to draw from D5."
 }
 
+test "the hint says when the first pick has no allowed choice" {
+  tab = open_tab("/")
+  use(tab, "sluice", "D5")
+  expect text(tab, "#hint") == "No sluice can be set at D5 now. Draws from D4."
+  tab.press("escape")
+  use(tab, "sluice", "C5")
+  expect text(tab, "#hint") == "Now pick what C5 should draw from. Draws from D5."
+}
+
+test "a first pick has no allowed choice if the sluice can't be paid for" {
+  tab = open_tab("/")
+  use(tab, "melons", "E3")
+  use(tab, "roses", "G4")
+  use(tab, "sluice", "C5")
+  expect text(tab, "#hint") == "No sluice can be set at C5 now. Draws from D5."
+
+  // It says so with nothing pointed at, too.
+  tab.focus("Skip to dawn")
+  expect text(tab, "#hint") == "No sluice can be set at C5 now. Draws from D5."
+}
+
 test "a refusal for want of baskets or of water keeps the first pick" {
   poor = open_tab("/")
   use(poor, "melons", "E3")

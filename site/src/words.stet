@@ -45,7 +45,11 @@ pub fn advice(work: Work?) -> Text {
 pub const sluice_advice = "A sluice changes where water comes from. Pick a channel or a plot, and then the square beside it that it should draw from."
 
 // A whole description would push the end of this out of sight on a phone.
-pub fn second_pick(layout: Layout, first: Cell) -> Text {
+pub fn second_pick(layout: Layout, first: Cell, choices: [Cell]) -> Text {
+  if choices.is_empty() {
+    return "No sluice can be set at {first.name()} now. {supply(layout, first)}"
+  }
+
   "Now pick what {first.name()} should draw from. {supply(layout, first)}"
 }
 

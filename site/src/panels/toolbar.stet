@@ -14,7 +14,7 @@ import ../words
 pub view Toolbar() {
   live hint = match hand.pointed {
     some(cell) => preview(cell)
-    none if hand.first_pick is some(first) => words.second_pick(game.oasis.layout, first)
+    none if hand.first_pick is some(first) => words.second_pick(game.oasis.layout, first, hand.choices)
     none if day.phase == :dawn => hand.tool.advice()
     none => words.round_has_begun
   }
@@ -40,7 +40,7 @@ pub view Toolbar() {
 fn preview(cell: Cell) -> Text {
   here = words.place(game.oasis.layout, game.forecast, cell)
   if day.phase != :dawn { return here }
-  if hand.first_pick == cell { return words.second_pick(game.oasis.layout, cell) }
+  if hand.first_pick == cell { return words.second_pick(game.oasis.layout, cell, hand.choices) }
   (work, place) = hand.work_on(cell) else return here
   next = game.oasis.after(work, place) catch refusal {
     // A sluice's refusal is about the first pick, and not the square that `here` describes.

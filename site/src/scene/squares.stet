@@ -58,15 +58,8 @@ pub view Squares() {
 
 // Marks a sluice's first pick and what it may draw from, in front of anything that could hide them.
 view Choices(first: Cell) {
-  live sources = first.neighbors().filter(source => may_draw_from(first, source))
-
-  for source in @sources key source { <Cursor cell={source} kind="choice"/> }
+  for source in hand.choices key source { <Cursor cell={source} kind="choice"/> }
   <Cursor cell={first} kind="picked"/>
-}
-
-fn may_draw_from(cell: Cell, source: Cell) -> Bool {
-  _ = game.oasis.after(:draw_from(source), cell) catch _ { return false }
-  true
 }
 
 view Cursor(cell: Cell, kind: Literal) {
