@@ -8,7 +8,7 @@ import ./layout { Layout, Obstacle, Work }
 import ./network { Channel }
 import ./plot { Plot }
 import ./rota {
-  Request, Rota, come_first, has_cause_to_refuse, less_of_both_costs_less, no_cause_to_refuse,
+  Request, Rota, come_first, has_cause_to_refuse, day_minutes, minutes_needed, less_of_both_costs_less, no_cause_to_refuse,
   two_days_suffice,
 }
 import ./round { Round }
@@ -16,13 +16,14 @@ import ./saved { Saved, SavedLayout }
 
 part proofs/oasis
 
-// The last two are for a clearing that would leave too little water, and list the plots that it
-// costs.
+// `owed_first` is for a dry plot that yesterday's dry plots leave no room for. The last two are for a
+// clearing that would leave too little water, and list the plots that it costs.
 pub type Refusal =
   | blocked(Obstacle)
   | too_poor(price: Int)
   | last_plot
   | too_little_water
+  | owed_first(plot: Cell)
   | takes_shade(plots: List<Cell>)
   | changes_route(plots: List<Cell>)
 
@@ -119,6 +120,11 @@ pub fn Oasis.line(self) -> List<Cell> {
 }
 
 pub fn Oasis.owed(self) -> List<Cell> { @rota.owed.map(request => request.plot) }
+
+// The plots that get no water today, by column and then by row.
+pub fn Oasis.waiting(self) -> List<Cell> {
+  @rota.waiting.map(request => request.plot).sorted_by(cell => (cell.column, cell.row))
+}
 
 // Fails with a Refusal if the work can't be done.
 pub fn Oasis.after(self, work: Work, cell: Cell) -> Oasis {
@@ -224,6 +230,18 @@ spec fn loses_shade(plot: Plot, was: Layout, now: Layout) -> Bool {
 
 spec fn changes_channel(plot: Plot, was: Layout, now: Layout) -> Bool {
   now.gate_of(plot)?.cell != was.gate_of(plot)?.cell
+}
+
+// Moves a plot that's waiting to the head of the line. Fails with a Refusal if watering it would
+// leave another plot dry for two days running.
+pub fn Oasis.watering_today(self, plot: Cell) -> Oasis {
+  request = @rota.waiting.first_where(it => it.plot == plot) else panic("this plot isn't waiting")
+  if minutes_needed(@rota.network, @rota.owed + [request]) > day_minutes {
+    fail Refusal.owed_first(plot)
+  }
+
+  rota = @rota.headed_by(request) else fail Refusal.too_little_water
+  Oasis { ..self, rota }
 }
 
 pub fn Oasis.tomorrow(self) -> Oasis {

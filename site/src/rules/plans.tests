@@ -100,8 +100,8 @@ pub fn strained(take oasis: Oasis) -> Oasis {
 }
 
 // A camp with 1,000 baskets, after moves such as "dE3 mF5 n". A crop is sown by its initial, d
-// digs, p plants a palm, h builds a house, x clears and n passes a day. sE7-D7 makes E7 draw from
-// D7.
+// digs, p plants a palm, h builds a house, x clears, w waters a dry plot today and n passes a day.
+// sE7-D7 makes E7 draw from D7.
 pub fn after_moves(land: Land, moves: Str) -> Oasis {
   rich = json.encode(Oasis(land)).replace(`"baskets":40`, `"baskets":1000`)
   play(json.try_decode<Oasis>(rich) else panic("the camp doesn't open"), moves)
@@ -115,6 +115,7 @@ pub fn play(take oasis: Oasis, moves: Str) -> Oasis {
       'p' => oasis.after(:plant_palm, at(move[1..]))
       'h' => oasis.after(:raise_house, at(move[1..]))
       'x' => oasis.after(:clear, at(move[1..]))
+      'w' => oasis.watering_today(at(move[1..]))
       's' => {
         (cell, source) = move[1..].cut('-')
         oasis.after(:draw_from(at(source else panic("a sluice takes two squares"))), at(cell))
@@ -132,6 +133,11 @@ pub fn play(take oasis: Oasis, moves: Str) -> Oasis {
 // A branch goes the long way round to E10, and D7 is a short cut that it doesn't use.
 pub fn sprawling_oasis() -> Oasis {
   after_moves(:cliff, "dG4 dG5 dG6 dG7 dF7 dE7 dE8 dE9 hF9 bE10 dD7")
+}
+
+// F8 and G7 must wait, though G7 is on silt.
+pub fn oasis_with_dry_silt() -> Oasis {
+  after_moves(:cliff, "dD7 dE7 dF7 hF6 hE9 mE3 mG4 mE5 mC7 mE6 mF5 bD8 mG7 mF8")
 }
 
 // Seven plots are owed and nine are dry, so the sluice sG5-G6 is refused.

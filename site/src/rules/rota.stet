@@ -158,6 +158,15 @@ pub fn Rota.tomorrow(self) -> Rota {
   Rota { network: copy @network, owed: copy @waiting, served, waiting }
 }
 
+// The keeper goes down the line again, with a plot that was waiting at its head. Those that are
+// owed still come first. Returns none if more would then wait than one day could make up for.
+pub fn Rota.headed_by(self, request: Request) -> Rota? {
+  proved require @waiting.has(request)
+
+  others = (@served + @waiting).filter(other => other != request and not @owed.has(other))
+  Rota(@network, @owed, [request] + others)
+}
+
 // Sets aside the shares that are owed, and then takes the others in line, if each still fits.
 fn allot(network: Network, owed: [Request], others: [Request]) -> (List<Request>, List<Request>) {
   proved require minutes_needed(network, owed) <= day_minutes
