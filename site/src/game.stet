@@ -29,6 +29,14 @@ pub fn build(work: Work, cell: Cell) {
   if save(before.after(work, cell)) { @history.record(before) }
 }
 
+// Fails with a Refusal if the plot has to go on waiting.
+pub fn water_today(plot: Cell) {
+  proved require day.phase == :dawn
+
+  before = copy @oasis
+  if save(before.watering_today(plot)) { @history.record(before) }
+}
+
 pub fn take_back() {
   proved require day.phase == :dawn
 

@@ -73,6 +73,15 @@ fn pick_first(cell: Cell) {
   @first_pick = if @first_pick == cell { none } else { cell }
 }
 
+// Whether a plot has a button under "Water is short", and it's on.
+pub fn has_live_button(plot: Cell) -> Bool { day.phase == :dawn and game.oasis.waiting().has(plot) }
+
+pub fn water_today(plot: Cell) {
+  if not has_live_button(plot) { return }
+  game.water_today(plot) catch refusal { return explain(words.refusal(refusal)) }
+  drop_pick()
+}
+
 pub fn take_back() {
   drop_pick()
   if @can_take_back { game.take_back() }

@@ -190,6 +190,8 @@ pub fn offer(oasis: Oasis, work: Work, cell: Cell) -> Text {
   "{deed}, for {oasis.price(work)} baskets."
 }
 
+pub fn water_today(plot: Cell) -> Text { "Water {plot.name()} today" }
+
 // What some work would change about today.
 pub fn effects(before: Forecast, after: Forecast) -> Text {
   changes = [

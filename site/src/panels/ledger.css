@@ -11,6 +11,7 @@ small { color: var(--faint-ink); }
 
 #total { margin-top: 0.3rem; padding-top: 0.3rem; border-top: 1px solid var(--rule); }
 #shortage { margin: 0.5rem 0 0; padding: 0.4rem 0.7rem; border-radius: 0.5rem; background: #f8dcc8; color: #7d2314; }
+#dry-plots { display: grid; grid-template-columns: repeat(auto-fill, minmax(9rem, 1fr)); gap: 0.4rem; margin-top: 0.4rem; outline: none; }
 
 .turns { --background: var(--paper); --row-background: var(--paper); max-height: 21rem; font-size: 0.85rem; }
 .turns :global(td) { height: auto; padding-block: 0.25rem; }

@@ -3,6 +3,8 @@ import fields
 import extra/data_table
 import widgets/tabs
 import ../game
+import ../hand
+import ../rules/cell { Cell }
 import ../rules/forecast { Share }
 import ../rules/round { Turn }
 import ../words
@@ -56,7 +58,17 @@ view Shares() {
     <p id="shortage">
       "Water is short. {dry_plots.with_noun("plot", "plots")} must wait, with first claim on tomorrow's."
     </p>
+    // A button goes when it's pressed, and its tabindex lets the group keep the focus.
+    <div id="dry-plots" role="group" aria-labelledby="shortage" tabindex="-1">
+      for plot in game.oasis.waiting() key plot { <WaterButton plot={plot}/> }
+    </div>
   }
+}
+
+view WaterButton(plot: Cell) {
+  <button disabled={not hand.has_live_button(plot)} on.click={hand.water_today(plot)}>
+    {words.water_today(plot)}
+  </button>
 }
 
 view FamilyShare(share: Share) {

@@ -1,0 +1,133 @@
+// The buttons that give a dry plot today's water.
+import json
+import test_tabs { BrowserTab, css, open_tab }
+import ./hand { Tool }
+import ./helpers { about, open_game, open_on_phone, text, use }
+import ./rules/plans {
+  oasis_in_need_of_a_short_cut, oasis_in_need_of_shade, oasis_with_dry_silt, play, great_oasis,
+  strained,
+}
+
+with test_tabs
+
+const oasis = oasis_with_dry_silt()
+
+// The plots that have a button.
+fn offered(tab: BrowserTab) -> Text {
+  tab.texts(css("#dry-plots button")).join(" ").replace("Water ", "").replace(" today", "")
+}
+
+test "each plot that must wait has a button, by column and then by row" {
+  tab = open_game(oasis)
+  expect text(tab, "#dry-plots button") == "Water F8 today | Water G7 today"
+  use(tab, "clear", "G7 F8")
+  expect tab.count(css("#shortage, #dry-plots, #dry-plots button")) == 0
+  tab.close()
+
+  // Row 9 comes before row 11, as it wouldn't if the names were sorted.
+  expect offered(open_game(play(strained(great_oasis(:cliff)), "n")))
+    == "B10 C11 D11 E11 F11 G9 G11 H9 H11 I9 I11 J8 J9"
+}
+
+test "a press waters the plot for nothing, with any tool in hand, and lasts through a reload" {
+  tab = open_game(oasis)
+  use(tab, Tool.all[each(0..Tool.all.size)].name, "")
+  tab.click("Water G7 today")
+  for _ in 0..2 {
+    expect about(tab, "G7").contains("gets 2 h 44 min")
+      and about(tab, "D8").contains("gets 1 h 2 min")
+    expect offered(tab) == "F5 F8" and text(tab, "#baskets") == "714 baskets"
+    tab.reload()
+  }
+}
+
+test "each press is one step for Undo" {
+  tab = open_game(oasis)
+  for plot in ["G7", "F8"] { tab.click("Water {plot} today") }
+  expect offered(tab) == "E6 F5"
+  tab.click("Undo")
+  expect offered(tab) == "F5 F8"
+  tab.click("Undo")
+  expect offered(tab) == "F8 G7" and text(tab, "#doing").ends_with("bring in 57 baskets.")
+  expect tab.is_disabled("Undo")
+}
+
+test "the buttons are off while the round runs or is paused" {
+  tab = open_game(oasis)
+  tab.click("Water G7 today")
+  for button in ["Open the spring", "Pause"] {
+    tab.click(button)
+    expect tab.is_disabled("Water F5 today") and tab.is_disabled("Water F8 today")
+  }
+
+  tab.click("Skip to dawn")
+  expect text(tab, "#day, #baskets") == "Day 2 | 798 baskets" and offered(tab) == "C7 E6"
+  expect not tab.is_disabled("Water C7 today")
+}
+
+test "a press drops a sluice's first pick" {
+  tab = open_game(oasis)
+  use(tab, "sluice", "C5")
+  expect tab.count(css(".cursor-picked")) == 1
+  tab.click("Water G7 today")
+  expect tab.count(css(".cursor-picked")) == 0 and offered(tab) == "F5 F8"
+}
+
+test "a press that would leave a plot dry for two days says why, and changes nothing" {
+  (short, plot, reason) = each(
+    (
+      oasis_in_need_of_shade(),
+      "B5",
+      "The plots that were dry yesterday have first claim, and leave no room for B5 today.",
+    ),
+    (
+      oasis_in_need_of_a_short_cut(),
+      "F9",
+      "The keeper can't find room for every plot in today's and tomorrow's rounds. Save water elsewhere first.",
+    ),
+  )
+  tab = open_game(short)
+  tab.click("Water {plot} today")
+  expect tab.has_text(css(".toast"), reason)
+  expect tab.stored(:local, "oasis") == json.encode(short) and tab.is_disabled("Undo")
+}
+
+test "another tab sees a press, and one that slept through a change doesn't save over it" {
+  tab = open_game(oasis)
+  other = open_tab("/")
+  tab.click("Water G7 today")
+  expect offered(other) == "F5 F8"
+  other.close()
+
+  newer = json.encode(play(oasis, "wF8 pE5"))
+  tab.store(:local, "oasis", newer, is_heard: false)
+  tab.click("Water F8 today")
+  expect tab.stored(:local, "oasis") == newer and tab.is_disabled("Undo")
+  expect tab.has_text(css(".toast"), "the oasis has changed in another tab")
+}
+
+test "the buttons work by touch, by mouse and by keyboard" {
+  set_time_limit(120s)
+  tab = open_on_phone()
+  tab.store(:local, "oasis", json.encode(oasis))
+  tab.tap("Water G7 today")
+  expect offered(tab) == "F5 F8" and not tab.overflows_horizontally(css("html"))
+
+  tab.resize(1280, 800)
+  tab.click("Water F8 today")
+  expect offered(tab) == "E6 F5"
+
+  for key in ["enter", "space"] {
+    tab.focus("Water F5 today")
+    tab.press(key)
+    expect offered(tab) == "C7 E6" and tab.is_focused(css("#dry-plots"))
+    tab.press("z")
+    expect offered(tab) == "E6 F5"
+  }
+}
+
+test "the help mentions the buttons" {
+  tab = open_tab("/")
+  tab.click("How to play")
+  expect tab.has_text(css("dialog"), "Water G7 today")
+}
