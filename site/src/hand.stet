@@ -1,4 +1,4 @@
-// The tool that the player holds, and the cell that they point at.
+// The tool that the player holds, and the cell or the button that they point at.
 import widgets/toasts
 import ./day
 import ./game
@@ -26,6 +26,9 @@ pub fn Tool.advice(self) -> Text {
 pub var tool = Tool.barley
 pub var pointed: Cell? = none
 
+// The dry plot whose button is pointed at, or has the focus.
+pub var pointed_button: Cell? = none
+
 // The channel or plot whose sluice is being set.
 pub var first_pick: Cell? = none
 
@@ -52,6 +55,19 @@ pub fn pick_up(next: Tool) {
 pub fn drop_pick() { @first_pick = none }
 
 pub fn point_at(cell: Cell?) { @pointed = cell }
+
+pub fn point_at_button(plot: Cell) { (@pointed, @pointed_button) = (none, plot) }
+
+pub fn leave_button(plot: Cell) {
+  if @pointed_button == plot { @pointed_button = none }
+}
+
+// A button that's removed or turned off never hears the pointer or the focus leave.
+task leave_lost_button {
+  run while @pointed_button is some(plot) and not has_live_button(plot)
+
+  @pointed_button = none
+}
 
 pub fn use_on(cell: Cell) {
   @pointed = cell

@@ -5,7 +5,7 @@ import ./hand { Tool }
 import ./helpers { about, open_game, open_on_phone, text, use }
 import ./rules/plans {
   oasis_in_need_of_a_short_cut, oasis_in_need_of_shade, oasis_with_dry_silt, play, great_oasis,
-  strained,
+  strained, thirsty_oasis,
 }
 
 with test_tabs
@@ -87,9 +87,73 @@ test "a press that would leave a plot dry for two days says why, and changes not
     ),
   )
   tab = open_game(short)
+  tab.focus("Water {plot} today")
+  expect text(tab, "#hint") == reason
   tab.click("Water {plot} today")
   expect tab.has_text(css(".toast"), reason)
   expect tab.stored(:local, "oasis") == json.encode(short) and tab.is_disabled("Undo")
+}
+
+const g7_preview = "Water G7 today. F5 would wait instead. Harvest: 57 → 64. Filling: 1 h 45 min → 2 h 15 min. To spare: 1 h 3 min → 33 min."
+
+test "pointing at a button previews it, even between a sluice's picks" {
+  set_time_limit(120s)
+  tab = open_game(oasis)
+  tab.resize(1280, 800)
+  use(tab, "sluice", "C5")
+  tab.hover("Water G7 today")
+  expect text(tab, "#hint") == g7_preview and offered(tab) == "F8 G7"
+  tab.hover(css("#clock"))
+  expect text(tab, "#hint").starts_with("Now pick what C5")
+
+  // The hint follows whichever of the mouse and the focus moved last.
+  tab.hover(css("#cell-C5"))
+  tab.focus("Water G7 today")
+  expect text(tab, "#hint") == g7_preview
+  tab.hover(css("#cell-D5"))
+  expect text(tab, "#hint").starts_with("Set C5 to draw from D5")
+}
+
+test "a focused button's preview follows the oasis, and ends with the focus" {
+  tab = open_game(oasis)
+  tab.click("Water G7 today")
+  tab.focus("Water F8 today")
+  expect text(tab, "#hint").starts_with("Water F8 today. E6 would wait instead.")
+  tab.press("z")
+  expect text(tab, "#hint").starts_with("Water F8 today. F5 would wait instead.")
+  tab.focus("Skip to dawn")
+  expect text(tab, "#hint") == Tool.barley.advice()
+}
+
+test "a preview names every plot that would lose its turn, and none that waits already" {
+  tab = open_game(thirsty_oasis())
+  tab.focus("Water H9 today")
+  hint = text(tab, "#hint")
+  expect hint.starts_with("Water H9 today. G9 and I8 would wait instead. Harvest: 126 → ")
+  expect hint.ends_with("Dry plots: 5 → 6.")
+  tab.click("Water H9 today")
+  expect offered(tab) == "E11 G9 I8 I9 J8 J9"
+}
+
+test "a preview ends when its button goes or is turned off" {
+  set_time_limit(120s)
+  tab = open_game(oasis)
+  tab.resize(1280, 800)
+  tab.focus("Water G7 today")
+  for key in ["enter", "z"] { tab.press(key) }
+  expect offered(tab) == "F8 G7" and text(tab, "#hint") == Tool.barley.advice()
+
+  tab.focus("Shares")
+  tab.hover("Water G7 today")
+  tab.press("right")
+  expect offered(tab) == "" and text(tab, "#hint") == Tool.barley.advice()
+
+  tab.press("left")
+  tab.focus("Water G7 today")
+  tab.press("p")
+  expect text(tab, "#hint") == "The round has begun. Work starts again at dawn."
+  tab.press("s")
+  expect text(tab, "#day") == "Day 2" and text(tab, "#hint") == Tool.barley.advice()
 }
 
 test "another tab sees a press, and one that slept through a change doesn't save over it" {

@@ -192,6 +192,10 @@ pub fn offer(oasis: Oasis, work: Work, cell: Cell) -> Text {
 
 pub fn water_today(plot: Cell) -> Text { "Water {plot.name()} today" }
 
+pub fn watering_offer(plot: Cell, displaced: [Cell]) -> Text {
+  "{water_today(plot)}. {listed(displaced)} would wait instead."
+}
+
 // What some work would change about today.
 pub fn effects(before: Forecast, after: Forecast) -> Text {
   changes = [

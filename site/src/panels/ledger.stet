@@ -23,7 +23,10 @@ pub view Ledger() {
       aria-label="Today's water"
       items={Leaf.all}
       selected={@leaf}
-      on.select={@leaf = value}
+      on.select={
+        @leaf = value
+        if hand.pointed_button is some(plot) { hand.leave_button(plot) }
+      }
     >
       view label(it) { {it.title} }
     </tabs.Tabs>
@@ -66,7 +69,7 @@ view Shares() {
 }
 
 view WaterButton(plot: Cell) {
-  <button disabled={not hand.has_live_button(plot)} on.click={hand.water_today(plot)}>
+  <button disabled={not hand.has_live_button(plot)} on.pointermove={hand.point_at_button(plot)} on.pointerleave={hand.leave_button(plot)} on.focus={hand.point_at_button(plot)} on.blur={hand.leave_button(plot)} on.click={hand.water_today(plot)}>
     {words.water_today(plot)}
   </button>
 }

@@ -14,6 +14,7 @@ import ../words
 pub view Toolbar() {
   live hint = match hand.pointed {
     some(cell) => preview(cell)
+    none if hand.pointed_button is some(plot) and hand.has_live_button(plot) => preview_watering(plot)
     none if hand.first_pick is some(first) => words.second_pick(game.oasis.layout, first, hand.choices)
     none if day.phase == :dawn => hand.tool.advice()
     none => words.round_has_begun
@@ -53,6 +54,12 @@ fn preview(cell: Cell) -> Text {
   }
 
   "{words.offer(game.oasis, work, place)} {words.effects(game.forecast, next.forecast())}"
+}
+
+fn preview_watering(plot: Cell) -> Text {
+  next = game.oasis.watering_today(plot) catch refusal { return words.refusal(refusal) }
+  offer = words.watering_offer(plot, game.oasis.losing_turn(next))
+  "{offer} {words.effects(game.forecast, next.forecast())}"
 }
 
 view ToolButton(tool: Tool) {

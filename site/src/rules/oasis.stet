@@ -126,6 +126,11 @@ pub fn Oasis.waiting(self) -> List<Cell> {
   @rota.waiting.map(request => request.plot).sorted_by(cell => (cell.column, cell.row))
 }
 
+// The plots that are watered in this oasis but wait in the next, by column and then by row.
+pub fn Oasis.losing_turn(self, next: Oasis) -> List<Cell> {
+  next.waiting().filter(plot => @rota.served.any(request => request.plot == plot))
+}
+
 // Fails with a Refusal if the work can't be done.
 pub fn Oasis.after(self, work: Work, cell: Cell) -> Oasis {
   claim if succeeds {

@@ -92,6 +92,9 @@ fn press(edit oasis: Oasis, pressed: Cell) -> Outcome {
     expect (garden.minutes() >= garden.thirst) == watered.has(garden.plot.cell)
   }
 
+  losers = dry.filter(cell => oasis.forecast().garden_at(cell)?.turn is not none)
+  expect losers.size > 0
+  expect oasis.losing_turn(next) == losers.sorted_by(cell => 100 * cell.column + cell.row)
   expect json.try_decode<Oasis>(json.encode(next)) == next
   oasis = next
   :allowed
