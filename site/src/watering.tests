@@ -114,6 +114,18 @@ test "pointing at a button previews it, even between a sluice's picks" {
   expect text(tab, "#hint").starts_with("Set C5 to draw from D5")
 }
 
+test "in a narrow window the preview is in sight, and doesn't move the buttons" {
+  set_time_limit(120s)
+  tab = open_game(oasis)
+  tab.resize(each(390, 900), 700)
+  tab.focus("How to play")
+  expect tab.bounding_box(css("#hint")).y < 0.0
+  (button, tools) = (tab.bounding_box("Water G7 today"), tab.bounding_box(css(".toolbar")))
+  tab.hover("Water G7 today")
+  expect text(tab, "#hint") == g7_preview and tab.bounding_box(css("#hint")).y == 0.0
+  expect tab.bounding_box("Water G7 today") == button and tab.bounding_box(css(".toolbar")) == tools
+}
+
 test "a focused button's preview follows the oasis, and ends with the focus" {
   tab = open_game(oasis)
   tab.click("Water G7 today")

@@ -1,4 +1,5 @@
 .toolbar {
+  --hint-height: 2.75rem;
   grid-area: tools;
   padding: 0.25rem 1rem 0.75rem;
   border-top: 1px solid var(--rule);
@@ -8,7 +9,7 @@
 #hint {
   display: grid;
   place-items: center;
-  height: 2.75rem;
+  height: var(--hint-height);
   margin: 0 0 0.25rem;
   overflow-y: auto;
   line-height: 1.3;
@@ -58,11 +59,29 @@ svg { height: 100%; max-width: 100%; }
 
 .price.too-dear { background: #e6ddcd; color: #a02c1c; }
 
+/* In one column the dry plots' buttons are far below the hint, so their preview goes to the top of
+   the window. Its place is kept, so that the buttons don't move. */
+@media (max-width: 62rem) {
+  .for-button .tools { margin-top: calc(var(--hint-height) + 0.25rem); }
+
+  .for-button #hint {
+    position: fixed;
+    inset: 0 0 auto;
+    z-index: 5;
+    height: auto;
+    padding: 0.5rem 1rem;
+    border-bottom: 1px solid var(--rule);
+    background: var(--paper);
+    pointer-events: none;
+  }
+}
+
 @media (40rem < width < 66rem) {
   .tools { gap: 0.25rem; }
 }
 
 @media (max-width: 40rem) {
   .tools { grid-template-columns: repeat(5, minmax(0, 1fr)); }
-  #hint { height: 3.75rem; font-size: 0.85rem; }
+  .toolbar { --hint-height: 3.75rem; }
+  #hint { font-size: 0.85rem; }
 }

@@ -20,7 +20,7 @@ pub view Toolbar() {
     none => words.round_has_begun
   }
 
-  <section class="toolbar" aria-label="Tools">
+  <section class="toolbar" class.for-button={hand.pointed is none and hand.pointed_button is not none} aria-label="Tools">
     <p id="hint">{@hint}</p>
     <div class="tools">
       for tool in Tool.all { <ToolButton tool={tool}/> }
