@@ -84,8 +84,7 @@ pub fn refusal(reason: Refusal) -> Text {
     :too_poor(price) => "That costs {price} baskets. Open the spring to bring in a harvest."
     :last_plot => "The spring needs at least one plot to run to."
     :too_little_water => "The keeper {no_room}. Save water elsewhere first."
-    :owed_first(plot) =>
-      "The plots that were dry yesterday have first claim, and leave no room for {plot.name()} today."
+    :owed_first(plot) => "The plots that were dry yesterday have first claim, and leave no room for {plot.name()} today."
     :takes_shade(plots) =>
       "Clearing this takes shade from {listed(plots)}. The keeper then {no_room}."
     :changes_route(plots) =>

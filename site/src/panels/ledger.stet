@@ -69,7 +69,14 @@ view Shares() {
 }
 
 view WaterButton(plot: Cell) {
-  <button disabled={not hand.has_live_button(plot)} on.pointermove={hand.point_at_button(plot)} on.pointerleave={hand.leave_button(plot)} on.focus={hand.point_at_button(plot)} on.blur={hand.leave_button(plot)} on.click={hand.water_today(plot)}>
+  <button
+    disabled={not hand.has_live_button(plot)}
+    on.pointermove={hand.point_at_button(plot)}
+    on.pointerleave={hand.leave_button(plot)}
+    on.focus={hand.point_at_button(plot)}
+    on.blur={hand.leave_button(plot)}
+    on.click={hand.water_today(plot)}
+  >
     {words.water_today(plot)}
   </button>
 }

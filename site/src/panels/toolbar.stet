@@ -14,13 +14,19 @@ import ../words
 pub view Toolbar() {
   live hint = match hand.pointed {
     some(cell) => preview(cell)
-    none if hand.pointed_button is some(plot) and hand.has_live_button(plot) => preview_watering(plot)
-    none if hand.first_pick is some(first) => words.second_pick(game.oasis.layout, first, hand.choices)
+    none if hand.pointed_button is some(plot) and hand.has_live_button(plot) =>
+      preview_watering(plot)
+    none if hand.first_pick is some(first) =>
+      words.second_pick(game.oasis.layout, first, hand.choices)
     none if day.phase == :dawn => hand.tool.advice()
     none => words.round_has_begun
   }
 
-  <section class="toolbar" class.for-button={hand.pointed is none and hand.pointed_button is not none} aria-label="Tools">
+  <section
+    class="toolbar"
+    class.for-button={hand.pointed is none and hand.pointed_button is not none}
+    aria-label="Tools"
+  >
     <p id="hint">{@hint}</p>
     <div class="tools">
       for tool in Tool.all { <ToolButton tool={tool}/> }
@@ -41,7 +47,10 @@ pub view Toolbar() {
 fn preview(cell: Cell) -> Text {
   here = words.place(game.oasis.layout, game.forecast, cell)
   if day.phase != :dawn { return here }
-  if hand.first_pick == cell { return words.second_pick(game.oasis.layout, cell, hand.choices) }
+  if hand.first_pick == cell {
+    return words.second_pick(game.oasis.layout, cell, hand.choices)
+  }
+
   (work, place) = hand.work_on(cell) else return here
   next = game.oasis.after(work, place) catch refusal {
     // A sluice's refusal is about the first pick, and not the square that `here` describes.
