@@ -8,16 +8,16 @@ import ./layout { Layout, Obstacle, Work }
 import ./network { Channel }
 import ./plot { Plot }
 import ./rota {
-  Request, Rota, come_first, has_cause_to_refuse, day_minutes, minutes_needed, less_of_both_costs_less, no_cause_to_refuse,
-  two_days_suffice,
+  Request, Rota, come_first, fits, is_in_turn, has_cause_to_refuse, day_minutes, minutes_needed,
+  less_of_both_costs_less, no_cause_to_refuse, somebody_makes_way, two_days_suffice,
 }
 import ./round { Round }
 import ./saved { Saved, SavedLayout }
 
 part proofs/oasis
 
-// `owed_first` is for a dry plot that yesterday's dry plots leave no room for. The last two are for a
-// clearing that would leave too little water, and list the plots that it costs.
+// `owed_first` is for a dry plot that yesterday's dry plots leave no room for. The last two are for
+// a clearing that would leave too little water, and list the plots that it costs.
 pub type Refusal =
   | blocked(Obstacle)
   | too_poor(price: Int)
@@ -123,12 +123,30 @@ pub fn Oasis.owed(self) -> List<Cell> { @rota.owed.map(request => request.plot) 
 
 // The plots that get no water today, by column and then by row.
 pub fn Oasis.waiting(self) -> List<Cell> {
+  claim every cell: Cell { result.has(cell) == @rota.waiting.any(it => it.plot == cell) }
+  claim is_by_column_and_row(result)
+
   @rota.waiting.map(request => request.plot).sorted_by(cell => (cell.column, cell.row))
 }
 
 // The plots that are watered in this oasis but wait in the next, by column and then by row.
 pub fn Oasis.losing_turn(self, next: Oasis) -> List<Cell> {
+  claim every cell: Cell {
+    result.has(cell)
+      == (@rota.served.any(it => it.plot == cell) and next.rota.waiting.any(it => it.plot == cell))
+  }
+
+  claim is_by_column_and_row(result)
+
   next.waiting().filter(plot => @rota.served.any(request => request.plot == plot))
+}
+
+spec fn is_by_column_and_row(cells: [Cell]) -> Bool {
+  every later in 0..cells.size {
+    every earlier in 0..later {
+      (cells[earlier].column, cells[earlier].row) < (cells[later].column, cells[later].row)
+    }
+  }
 }
 
 // Fails with a Refusal if the work can't be done.
@@ -240,12 +258,43 @@ spec fn changes_channel(plot: Plot, was: Layout, now: Layout) -> Bool {
 // Moves a plot that's waiting to the head of the line. Fails with a Refusal if watering it would
 // leave another plot dry for two days running.
 pub fn Oasis.watering_today(self, plot: Cell) -> Oasis {
+  // Only the rota changes, and nobody loses the place that yesterday's dry day earned.
+  claim if succeeds {
+    result.layout == @layout
+      and (result.day, result.baskets, result.goals_met) == (@day, @baskets, @goals_met)
+      and result.rota.owed == @rota.owed
+  }
+
+  claim every asked in @rota.waiting {
+    if asked.plot == plot and succeeds {
+      result.rota.served.has(asked)
+        and is_in_turn(
+          @rota.network,
+          @rota.owed,
+          @rota.line_behind_owed(asked),
+          result.rota.served,
+          result.rota.waiting,
+        )
+    }
+  }
+
+  // It's only refused if those that are owed leave no room, or the keeper finds a plot with no day.
+  claim every asked in @rota.waiting {
+    if asked.plot == plot {
+      (fails :owed_first(_)) == not fits(@rota.network, @rota.owed + [asked])
+        and if fails and fits(@rota.network, @rota.owed + [asked]) {
+          has_cause_to_refuse(@rota.network, @rota.owed, @rota.line_behind_owed(asked))
+        }
+    }
+  }
+
   request = @rota.waiting.first_where(it => it.plot == plot) else panic("this plot isn't waiting")
   if minutes_needed(@rota.network, @rota.owed + [request]) > day_minutes {
     fail Refusal.owed_first(plot)
   }
 
   rota = @rota.headed_by(request) else fail Refusal.too_little_water
+  proof still_listed(@layout, @rota, rota)
   Oasis { ..self, rota }
 }
 
@@ -298,6 +347,31 @@ pub proof fn watered_only_as_set(oasis: Oasis, plot: Plot, chosen: Cell) {
   require oasis.layout.plots.has(plot), plot.set_to == chosen
   claim every turn in Round(oasis.rota).turns {
     if turn.job.plot == plot.cell { turn.job.channel.cell == chosen }
+  }
+}
+
+// The harms that a press could do: it waters nothing, or takes the water from a plot that was dry
+// yesterday, or from one that the preview didn't name.
+pub proof fn press_springs_no_surprise(oasis: Oasis, pressed: Cell, next: Oasis, plot: Plot) {
+  require oasis.watering_today(pressed) returns it and it == next
+  require oasis.layout.plots.has(plot)
+  claim if plot.cell == pressed { has_full_turn(next, plot) }
+  claim if oasis.rota.owed.any(request => request.plot == plot.cell) { has_full_turn(next, plot) }
+  claim oasis.losing_turn(next).has(plot.cell)
+    == (has_full_turn(oasis, plot) and not has_full_turn(next, plot))
+
+  watered_just_if_served(oasis, plot)
+  watered_just_if_served(next, plot)
+}
+
+// The preview always has a plot to name.
+pub proof fn press_displaces_a_plot(oasis: Oasis, pressed: Cell, next: Oasis) {
+  require oasis.watering_today(pressed) returns it and it == next
+  claim oasis.losing_turn(next).size > 0
+
+  if oasis.rota.waiting.first_where(it => it.plot == pressed) is some(asked) {
+    somebody_makes_way(oasis.rota, next.rota, asked)
+    prove any other in oasis.rota.served { oasis.losing_turn(next).has(other.plot) }
   }
 }
 

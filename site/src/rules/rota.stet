@@ -22,6 +22,7 @@ pub type Rota {
   pub readonly waiting: List<Request>,
 }
   claim every request in @owed { @served.has(request) }
+  claim @owed.all_distinct(request => request.plot)
   claim @served.size > 0 and minutes_needed(@network, @served) <= day_minutes
   // This is what lets the keeper keep tomorrow's promise, and so every later day's.
   claim minutes_needed(@network, @waiting) <= day_minutes
@@ -123,7 +124,7 @@ pub spec fn two_days_suffice(
 
 // The keeper goes down the line in order, and passes over a plot only if it doesn't fit with those
 // ahead of it that are served. So no plot ever waits for the sake of one behind it.
-spec fn is_in_turn(
+pub spec fn is_in_turn(
   network: Network,
   owed: [Request],
   line: [Request],
@@ -162,9 +163,30 @@ pub fn Rota.tomorrow(self) -> Rota {
 // owed still come first. Returns none if more would then wait than one day could make up for.
 pub fn Rota.headed_by(self, request: Request) -> Rota? {
   proved require @waiting.has(request)
+  claim if result is some(rota) {
+    rota.owed == @owed
+      and rota.network == @network
+      and is_in_turn(@network, @owed, @line_behind_owed(request), rota.served, rota.waiting)
+  }
+
+  // Nobody joins the line or leaves it.
+  claim if result is some(rota) {
+    (every other in @served + @waiting { rota.served.has(other) or rota.waiting.has(other) })
+      and every other in rota.served + rota.waiting { @served.has(other) or @waiting.has(other) }
+  }
+
+  claim if result is some(rota) and fits(@network, @owed + [request]) { rota.served.has(request) }
+  claim if result is none {
+    has_cause_to_refuse(@network, @owed, @line_behind_owed(request))
+  }
 
   others = (@served + @waiting).filter(other => other != request and not @owed.has(other))
   Rota(@network, @owed, [request] + others)
+}
+
+// The plots that aren't owed, with one at their head and the rest in the order that they had.
+pub spec fn Rota.line_behind_owed(self, head: Request) -> [Request] {
+  [head] + (@served + @waiting).filter(other => other != head and not @owed.has(other))
 }
 
 // Sets aside the shares that are owed, and then takes the others in line, if each still fits.

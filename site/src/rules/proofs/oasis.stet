@@ -1,4 +1,4 @@
-// The lemmas behind the claim that a refused clearing names a plot.
+// The lemmas behind the claim that a refused clearing names a plot, and those about a press.
 part of oasis
 
 // If no plot is the worse for a clearing, today's plots still fit in one day and the rest in
@@ -56,4 +56,30 @@ proof fn harmless_clearing_fits(oasis: Oasis, cell: Cell, now: Layout) {
     asked.filter(request => not today.has(request.plot)),
     rota.waiting,
   )
+}
+
+// A plot stays on the rota if every request does.
+proof fn still_listed(layout: Layout, was: Rota, now: Rota) {
+  require every other in was.served + was.waiting {
+    now.served.has(other) or now.waiting.has(other)
+  }
+
+  require every plot in layout.plots {
+    is_listed(layout, plot, was.served) or is_listed(layout, plot, was.waiting)
+  }
+
+  claim every plot in layout.plots {
+    is_listed(layout, plot, now.served) or is_listed(layout, plot, now.waiting)
+  }
+
+  prove every other in was.served { now.served.has(other) or now.waiting.has(other) }
+  prove every other in was.waiting { now.served.has(other) or now.waiting.has(other) }
+}
+
+proof fn watered_just_if_served(oasis: Oasis, plot: Plot) {
+  require oasis.layout.plots.has(plot)
+  claim has_full_turn(oasis, plot) == oasis.rota.served.any(it => it.plot == plot.cell)
+  claim has_full_turn(oasis, plot) != oasis.rota.waiting.any(it => it.plot == plot.cell)
+
+  served_means_a_full_turn(oasis, plot)
 }

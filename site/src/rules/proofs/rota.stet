@@ -97,6 +97,16 @@ proof fn fewer_channels_fill_less(few: [Channel], many: [Channel], requests: [Re
   }
 }
 
+// A plot only waited for want of room, so it can't be served along with all who were.
+pub proof fn somebody_makes_way(was: Rota, now: Rota, request: Request) {
+  require was.waiting.has(request), now.served.has(request), now.network == was.network
+  claim any other in was.served { not now.served.has(other) }
+
+  if every other in was.served { now.served.has(other) } {
+    fewer_plots_cost_less(was.network, was.served + [request], now.served)
+  }
+}
+
 // Whoever didn't fit before doesn't fit once another plot is served.
 proof fn still_no_room(network: Network, served: [Request], waiting: [Request], request: Request) {
   require every other in waiting { not fits(network, served + [other]) }
