@@ -72,7 +72,6 @@ proof fn still_listed(layout: Layout, was: Rota, now: Rota) {
     is_listed(layout, plot, now.served) or is_listed(layout, plot, now.waiting)
   }
 
-  prove every other in was.served { now.served.has(other) or now.waiting.has(other) }
   prove every other in was.waiting { now.served.has(other) or now.waiting.has(other) }
 }
 

@@ -57,7 +57,7 @@ proof fn fewer_plots_cost_less(network: Network, few: [Request], many: [Request]
 
   // A cost has two parts, and neither can grow.
   fewer_plots_drink_less(few, many)
-  fewer_plots_fill_less(network, few, many)
+  fewer_plots_fill_less(network, few, many)  // This is the other part.
 }
 
 proof fn fewer_plots_drink_less(few: [Request], many: [Request]) {
