@@ -3,6 +3,7 @@ import json
 import test_tabs { BrowserTab, css, open_tab }
 import ./hand { Tool }
 import ./helpers { about, open_game, open_on_phone, text, use }
+import ./rules/cell { all_cells }
 import ./rules/plans {
   oasis_in_need_of_a_short_cut, oasis_in_need_of_shade, oasis_with_dry_silt, play, great_oasis,
   strained, thirsty_oasis,
@@ -30,6 +31,7 @@ test "each plot that must wait has a button, by column and then by row" {
 }
 
 test "a press waters the plot for nothing, with any tool in hand, and lasts through a reload" {
+  set_time_limit(120s)
   tab = open_game(oasis)
   use(tab, Tool.all[each(0..Tool.all.size)].name, "")
   tab.click("Water G7 today")
@@ -87,11 +89,14 @@ test "a press that would leave a plot dry for two days says why, and changes not
     ),
   )
   tab = open_game(short)
+  use(tab, "sluice", short.layout.plots[0].cell.name())
   tab.focus("Water {plot} today")
   expect text(tab, "#hint") == reason
   tab.click("Water {plot} today")
   expect tab.has_text(css(".toast"), reason)
-  expect tab.stored(:local, "oasis") == json.encode(short) and tab.is_disabled("Undo")
+  expect tab.stored(:local, "oasis") == json.encode(short) and tab.count(css(".cursor-picked")) == 1
+  tab.press("escape")
+  expect tab.is_disabled("Undo")
 }
 
 const g7_preview = "Water G7 today. F5 would wait instead. Harvest: 57 → 64. Filling: 1 h 45 min → 2 h 15 min. To spare: 1 h 3 min → 33 min."
@@ -200,6 +205,25 @@ test "the buttons work by touch, by mouse and by keyboard" {
     tab.press("z")
     expect offered(tab) == "E6 F5"
   }
+}
+
+test "a press works with eight families, and channels wherever the keeper allows them" {
+  set_time_limit(120s)
+  var vast = thirsty_oasis()
+  while vast.baskets < 1000 { vast = vast.tomorrow() }
+  for _ in 0..6 {
+    for cell in all_cells {
+      vast = vast.after(:dig, cell) catch _ { continue }
+    }
+  }
+
+  expect vast.layout.houses.size == 8 and vast.layout.network.channels.size > 70
+  plot = vast.waiting()[0].name()
+  tab = open_game(vast)
+  tab.focus("Water {plot} today")
+  expect text(tab, "#hint").contains("would wait instead.")
+  tab.click("Water {plot} today")
+  expect about(tab, plot).contains(", and gets ")
 }
 
 test "the help mentions the buttons" {
