@@ -1,4 +1,5 @@
-// Games in which Sluice is never used. Their checksums were taken before there was a Sluice.
+// Games in which Sluice is never used, and no dry plot's button is pressed. Their checksums were
+// taken before there was either.
 import random
 import ./rules/cell { all_cells }
 import ./rules/land { Land }
