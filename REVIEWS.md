@@ -1,0 +1,28 @@
+# Reviews
+
+## 2027-01-08, of d1a68bb
+
+**No bug was found.**
+
+### What was tried
+
+All of it was on the built page, in Chromium.
+
+- The ticket's cases for the "Water G7 today" buttons, and the buttons by mouse, touch and keyboard. A double click or a double tap pressed just one. Their longest preview fitted in eleven windows, from 320 to 1,920 pixels wide.
+- Random games on all three lands, of 3,426 moves in all, with sluices, Undo and reloads. After each move, what the page showed was compared with a separate model: the 1,440 minutes, the branches, the routes, who waits, the promise to dry plots, the harvest and the preview's totals. They agreed throughout, including for 430 allowed presses and 94 refused ones.
+- An oasis of 99 channels, whose round still took 12 seconds. Keys behind a dialog, dragging the map with a tool in hand, and a reload during a round.
+- Two tabs, storage that's full or blocked, and saves that were cut short, doubled, deeply nested or edited.
+
+### For the owner to decide
+
+These aren't counted as bugs, since each follows README.md or the page warns of it. Moves are written as in the ticket: d digs, h builds a house, p plants a palm, and b, r and m sow. Each list starts from a new camp Under the Cliff, with 1,000 baskets.
+
+1. **Every button can be on, and every press refused.** The ticket says that a press gives a full turn, and names no refusal. It happened on 29 of the random games' 255 dawns with a shortage. Should such buttons be off, or marked? Touch gets no preview, so there the player has to try each one.
+   - After `mC4 mD2 mE6 dD7 mG4 mE3 dF5 hB5 mE5 mC7 dE7 hH9 dF7 dG7 mG8 hF8 mE8 mF6 mD8 mG6 dG5 dH5 mH7`, skip to dawn. All seven buttons are refused, since yesterday's dry plots leave no room. The brief's guarantee requires that.
+2. **A press or some work can be refused although there's water for it.** The keeper tries just one order, and the player is told "Save water elsewhere first." Should the keeper try another?
+   - After `dE3 hB11 mF5 dD7 mF3 mG4 mE6 pC6 dC7 bC6 dE7 mC6 pG4 pF5 rC4 dF7 dB7 mB8 hK11 dF6 dG6 dA7 bF5 hA11 mA8 dH6 mD2 dH7 mF5 dG5 dI7 dF8 hI6 mJ7 pB8 hG11 dI8 dG8 dJ8 dK8 mF9 dL8 mG9 mK7 pA8 mJ9 bL9 mH5 mC4`, all seven buttons are refused, though no plot is owed. Those seven plots would fit in today (1,305 minutes), and the other ten in tomorrow (1,436).
+   - On day 1 of the oasis in item 1, `mH6` is refused. C6, F3, F6, G4, G6, G8, H6 and H7 would fit in one day (1,355 minutes), and the rest in another (1,414).
+3. **A replaced game can't be got back.** After "New oasis", which warns of this, Undo does nothing. A damaged save is gone after one move and a reload, unless it was downloaded from the notice. Should the last one be kept?
+4. **If two tabs save at the same instant, one move is lost with no notice.** With a different button pressed in each tab in the same millisecond, that happened ten times in ten, and the tabs then agreed. One player could hardly do it by hand.
+
+One small thing isn't in README.md. On the map, the hint for a refused change of crop can be longer than its box. At 1,024 by 768, its third line was mostly hidden. A click gives the whole reason.
