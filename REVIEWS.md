@@ -26,3 +26,31 @@ These aren't counted as bugs, since each follows README.md or the page warns of 
 4. **If two tabs save at the same instant, one move is lost with no notice.** With a different button pressed in each tab in the same millisecond, that happened ten times in ten, and the tabs then agreed. One player could hardly do it by hand.
 
 One small thing isn't in README.md. On the map, the hint for a refused change of crop can be longer than its box. At 1,024 by 768, its third line was mostly hidden. A click gives the whole reason.
+
+## 2027-01-08, of dd5671b
+
+**No bug was found.** This review looked where the one above didn't, and that one's questions are still open.
+
+### What was tried
+
+All of it was on the built page, in Chromium.
+
+- The drawing. In 8,326 random steps by mouse and keyboard on the three lands, 2,673 of which changed the game, it was compared with the save and the squares' descriptions: the channels, arrows, gates, lit route, palms, houses and drops, the board, the list of turns and the goal's counts. So were the running water and the rising baskets, at 1,848 moments of a round. They agreed throughout.
+- The last goal, met while each dialog was open. The first version's save, an oasis of one plot, the highest count of baskets, and 1,000 days without a reload. A round of 28 plots still took 12 seconds with the processor slowed six times.
+- Leaving in a round and coming Back, with and without play in another tab. Storage that fills and is then freed, a frozen tab, and a browser that's killed.
+- Taps that slide, are held or are canceled, two fingers, a pen, the other mouse buttons, and a phone that's turned. Held keys, Caps Lock, Ctrl and Alt, and the keys after the focused button goes.
+- Dark mode and forced colors. Whether each square can be clicked, on each land in 18 windows at three sizes of text. Only L12 couldn't, under a zoom button, at 320 by 568 with 24-pixel text.
+
+### For the owner to decide
+
+These aren't counted as bugs, since the page warns of the first, the browser causes the second, and README.md allows the third. Moves are written as above, and x clears.
+
+1. **The warning that the game can't be saved comes just once.** Pass a day, fill the browser's storage, sow `bE3`, and dismiss "Your changes couldn't be saved on this device." Skip 20 days. The page shows day 22 and 425 baskets with no warning, and a reload gives day 2 and 55. Should a sign stay for as long as the game is unsaved? If room is freed first, the next move saves it all.
+2. **A browser that's killed can lose the latest play, with no notice.** I skipped a day each second up to day 32, and killed Chromium. The game opened on day 1. In another try, nothing was lost. `stet doc PAGES.saving` puts the loss at up to a minute, and README.md doesn't mention it. Is that acceptable?
+3. **Clearing a plot and sowing it again gives up its promised water.** After the moves that the ticket's cases start with, skip to dawn, so that G7 is owed. Then `xG7 mG7` leaves melons at G7 dry for a second day. The promise only holds "while the plot stands", and neither preview says that it's lost. Should the hint say so?
+
+Three small things aren't in README.md.
+
+- In a short, narrow window, Tab can go to a button that's wholly behind the bar with "Open the spring". At 960 by 540, that hid both of the ticket's "Water … today" buttons. The preview showed, and Enter worked.
+- Undo goes back at most 100 steps in a morning.
+- On a phone's zoomed map, a finger that slid 12 pixels both moved the map and built on the square. At 20 pixels, it only moved the map.
