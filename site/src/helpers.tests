@@ -1,5 +1,5 @@
 import json
-import test_tabs { BrowserTab, css, open_blank_tab, open_tab, wait }
+import test_tabs { BoundingBox, BrowserTab, css, open_blank_tab, open_tab, wait }
 import ./rules/oasis { Oasis }
 
 // Picks up a tool, and presses Enter on each of the named cells. A click on the map would need
@@ -46,4 +46,24 @@ pub fn open_on_phone() -> BrowserTab {
   tab.resize(390, 800)
   tab.visit("/")
   tab
+}
+
+pub fn is_inside(inner: BoundingBox, outer: BoundingBox) -> Bool {
+  outer.x <= inner.x
+    and outer.y <= inner.y
+    and inner.x + inner.width <= outer.x + outer.width
+    and inner.y + inner.height <= outer.y + outer.height
+}
+
+// Phones either way up, and windows on each side of where the layout changes.
+pub const windows: List<(Int, Int)> = [
+  (320, 568), (390, 800), (667, 375), (800, 600), (960, 540), (1093, 500), (1280, 800),
+]
+
+// Whether all of an element is in the window, and clear of the parts that stay put as it scrolls.
+pub fn is_in_sight(tab: BrowserTab, target: Str, window: (Int, Int)) -> Bool {
+  box = tab.bounding_box(target)
+  is_inside(box, BoundingBox { x: 0.0, y: 0.0, width: F64(window.0), height: F64(window.1) })
+    and tab.bounding_boxes(css(".controls, .for-button #hint, [role=alert], .toast"))
+      .all(part => part == box or not part.overlaps(box))
 }

@@ -1,6 +1,6 @@
 // Moving round the map, and seeing the square that's to be built on. These all need Chromium.
 import test_tabs { BoundingBox, BrowserTab, css, open_tab, wait }
-import ./helpers { about, open_game, open_on_phone, use }
+import ./helpers { about, is_inside, open_game, open_on_phone, use }
 import ./rules/cell { all_cells }
 import ./rules/land { Land }
 import ./rules/plans { great_oasis, thirsty_oasis }
@@ -79,13 +79,6 @@ test "the square that Enter builds on stays marked when the mouse moves away" {
   tab.hover(css("#tool-look"))
   expect tab.is_focused(css("#cell-H7"))
   expect tab.bounding_box(css(".cursor")) == tab.bounding_box(css("#cell-H7"))
-}
-
-fn is_inside(inner: BoundingBox, outer: BoundingBox) -> Bool {
-  outer.x <= inner.x
-    and outer.y <= inner.y
-    and inner.x + inner.width <= outer.x + outer.width
-    and inner.y + inner.height <= outer.y + outer.height
 }
 
 test "wherever the keys go, the square is marked and in plain sight, at any zoom" {
