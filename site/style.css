@@ -9,7 +9,19 @@
   --faint-ink: #6f5740;
   --rule: #e3d0ac;
   --water: #2fb4d2;
+
+  /* These lie along the foot of the window: in one column the bar with "Open the spring", and above
+     that the sign that the game isn't being saved. */
+  --bar-height: 0rem;
+  --sign-height: 0rem;
 }
+
+@media (max-width: 62rem) { :root { --bar-height: 3.7rem; } }
+:root:has(.unsaved) { --sign-height: 2rem; }
+
+/* A dialog leaves a strip below it for the sign. */
+:root:has(.unsaved) dialog { max-height: calc(100dvh - 2 * var(--sign-height)); }
+:root:has(:modal) .unsaved { bottom: 0; }
 
 /* Each family has a dye, which marks its house, its plots and its turns on the board. */
 .family-amrani { --family: #c8402f; }
@@ -29,7 +41,7 @@ dialog li + li { margin-top: 0.3rem; }
 .wide-dialog { width: min(38rem, 100vw - 2rem); }
 
 .toasts { --toasts-inset: auto auto 9.5rem 1rem; }
-@media (max-width: 62rem) { .toasts { --toasts-inset: auto auto 4.5rem 1rem; } }
+@media (max-width: 62rem) { .toasts { --toasts-inset: auto auto calc(4.5rem + var(--sign-height)) 1rem; } }
 
 .scene { display: block; margin: auto; overflow: visible; }
 .window { fill: #4a2c18; }

@@ -13,6 +13,7 @@ import ./panels/goal_card { GoalCard }
 import ./panels/lost_save_notice { LostSaveNotice }
 import ./panels/side { Side }
 import ./panels/toolbar { Toolbar }
+import ./panels/unsaved_sign { UnsavedSign }
 import ./scene/light
 import ./scene/scene { Scene }
 
@@ -47,6 +48,7 @@ view Page() {
     <Stage/>
     <Toolbar/>
     <Side/>
+    <UnsavedSign/>
     <toasts.ToastList/>
     <tooltips.Tooltips/>
   </main>

@@ -13,11 +13,14 @@ import ./words
 
 pub const save_key = "oasis"
 
-live slot = storage.slot(save_key, Oasis(:cliff), on.outside_change: start_at_dawn())
+live slot =
+  storage.slot(save_key, Oasis(:cliff), shows_notice: false, on.outside_change: start_at_dawn())
+
 var history = undo.History<Oasis>.new(max_steps: 100)
 
 pub live oasis = @slot.value
 pub live is_new_camp = @slot.found is none
+pub live is_unsaved = @slot.has_failed
 pub live forecast = @oasis.forecast()
 pub live can_undo = @history.can_undo()
 
@@ -70,6 +73,10 @@ fn save(next: Oasis) -> Bool {
     saved = next
     true
   })
+
+  // After a failure, `change` won't write over any outside change. But if the player has cleared
+  // the site's data to make room, there's nothing to write over.
+  if @is_unsaved and Storage.get(:local, save_key) is none { @slot.set(@oasis) }
 
   lost_save.note_own_save()
   if not is_saved { toasts.show(words.changed_elsewhere, kind: :warning) }

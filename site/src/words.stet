@@ -71,6 +71,7 @@ pub fn doing(forecast: Forecast, now: Turn?) -> Text {
 pub const round_has_begun = "The round has begun. Work starts again at dawn."
 pub const nothing_to_pick = "Pick a channel or a plot."
 pub const changed_elsewhere = "That wasn't done, since the oasis has changed in another tab."
+pub const not_being_saved = "This game isn't being saved."
 pub const new_camp = "Your saved oasis couldn't be read, so this is a new camp."
 
 pub const oasis_kept =

@@ -3,6 +3,7 @@ aside {
   display: flex;
   flex-direction: column;
   gap: 0.6rem;
+  margin-bottom: var(--sign-height);
   padding: 1rem 1.1rem 0.6rem;
   overflow-y: auto;
   border-left: 1px solid var(--rule);
@@ -22,6 +23,7 @@ aside {
     position: fixed;
     inset: auto 0 0;
     z-index: 5;
+    height: var(--bar-height);
     padding: 0.5rem 1rem;
     border-top: 1px solid var(--rule);
     background: var(--paper);

@@ -1,0 +1,28 @@
+.unsaved-place { display: contents; }
+
+/* It's at the foot of the side panel, which makes room for it, so that no control moves. */
+.unsaved {
+  position: fixed;
+  inset: auto 0 var(--bar-height) auto;
+  display: flex;
+  align-items: center;
+  justify-content: center;
+  gap: 0.4em;
+  width: 24rem;
+  max-width: none;
+  height: var(--sign-height);
+  margin: 0;
+  padding: 0;
+  border: 1px solid transparent;
+  border-radius: 0;
+  box-shadow: none;
+  background: #a02c1c;
+  color: #fff;
+  font-size: min(0.95rem, 5.5vw);
+  font-weight: 600;
+  white-space: nowrap;
+}
+
+@media (max-width: 62rem) {
+  .unsaved { width: 100%; }
+}
