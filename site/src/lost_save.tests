@@ -1,7 +1,7 @@
 // What the player is told of a save that can't be read.
 import json
 import test_tabs { BrowserTab, css, open_blank_tab, open_tab }
-import ./helpers { Step, open_game, open_on_phone, pass_day, take_step, text, use }
+import ./helpers { Step, is_in_sight, open_game, open_on_phone, pass_day, take_step, text, use }
 import ./rules/oasis { Oasis }
 import ./rules/plans { thirsty_oasis }
 
@@ -166,6 +166,20 @@ test "on a phone the notice comes into view, and it and the map both take a tap"
   for target in [css("#cell-E6"), "Download the old save", "Close the notice"] { tab.tap(target) }
   expect text(tab, "#baskets") == "30 baskets" and not tab.is_visible(notice)
   expect tab.downloads().map(file => file.text()) == ["first"]
+}
+
+fn is_notice_in_sight(tab: BrowserTab, window: (Int, Int)) -> Bool {
+  [css(".lost-save"), "Download the old save", "Close the notice"].all(
+    part => is_in_sight(tab, part, window)
+  )
+}
+
+test "on a phone the notice is in sight after a reload, even from the foot of the page" {
+  set_time_limit(120s)
+  tab = open_on_phone()
+  if each(false, true) { tab.focus("New oasis") }
+  reload_with(tab, "first")
+  expect is_notice_in_sight(tab, (390, 800))
 }
 
 test "in any window, the notice covers no other part of the game" {
