@@ -19,9 +19,9 @@
 @media (max-width: 62rem) { :root { --bar-height: 3.7rem; } }
 :root:has(.unsaved) { --sign-height: 2rem; }
 
-/* A dialog leaves a strip below it for the sign. */
-:root:has(.unsaved) dialog { max-height: calc(100dvh - 2 * var(--sign-height)); }
-:root:has(:modal) .unsaved { bottom: 0; }
+/* The sign moves into an open dialog, which leaves a strip below itself for it. */
+dialog:has(.unsaved) { max-height: calc(100dvh - 2 * var(--sign-height)); }
+dialog .unsaved { bottom: 0; }
 
 /* Each family has a dye, which marks its house, its plots and its turns on the board. */
 .family-amrani { --family: #c8402f; }
