@@ -64,6 +64,6 @@ pub const windows: List<(Int, Int)> = [
 pub fn is_in_sight(tab: BrowserTab, target: Str, window: (Int, Int)) -> Bool {
   box = tab.bounding_box(target)
   is_inside(box, BoundingBox { x: 0.0, y: 0.0, width: F64(window.0), height: F64(window.1) })
-    and tab.bounding_boxes(css(".controls, .for-button #hint, [role=alert], .toast"))
+    and tab.bounding_boxes(css(".controls, .for-button #hint, .unsaved, .toast"))
       .all(part => part == box or not part.overlaps(box))
 }

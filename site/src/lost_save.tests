@@ -1,7 +1,9 @@
 // What the player is told of a save that can't be read.
 import json
-import test_tabs { BrowserTab, css, open_blank_tab, open_tab }
-import ./helpers { Step, is_in_sight, open_game, open_on_phone, pass_day, take_step, text, use }
+import test_tabs { BrowserTab, css, open_blank_tab, open_tab, wait }
+import ./helpers {
+  Step, is_in_sight, open_game, open_on_phone, pass_day, take_step, text, use, windows,
+}
 import ./rules/oasis { Oasis }
 import ./rules/plans { thirsty_oasis }
 
@@ -180,6 +182,49 @@ test "on a phone the notice is in sight after a reload, even from the foot of th
   if each(false, true) { tab.focus("New oasis") }
   reload_with(tab, "first")
   expect is_notice_in_sight(tab, (390, 800))
+}
+
+test "in any window, however far it's scrolled and however the damage comes, the notice is in sight" {
+  set_time_limit(240s)
+  window = windows[each(0..windows.size)]
+  tab = open_tab("/")
+  tab.resize(window.0, window.1)
+  for distance in [0.0, 150.0, 5000.0] {
+    for arrival in Arrival.all {
+      tab.scroll_by(css("#hint"), 0.0, distance)
+      tab.store(:local, "oasis", "damaged", is_heard: arrival == :from_another_tab)
+      if arrival == :before_loading { tab.reload() }
+      if arrival == :while_asleep { tab.press("s") }
+      wait(1s)
+      expect is_notice_in_sight(tab, window)
+
+      // A second reload finds the notice there before it, and scrolled away.
+      if arrival == :before_loading {
+        tab.scroll_by(css("#hint"), 0.0, distance)
+        tab.reload()
+        expect is_notice_in_sight(tab, window)
+      }
+
+      tab.click("Close the notice")
+      tab.press("s")
+      wait(6s)
+    }
+  }
+}
+
+test "with no notice to show, a reload keeps the page where it was scrolled" {
+  set_time_limit(120s)
+  tab = open_on_phone()
+  if each(false, true) {
+    reload_with(tab, "first")
+    tab.click("Close the notice")
+  }
+
+  pass_day(tab)
+  tab.scroll_by(css("#hint"), 0.0, 150.0)
+  before = tab.bounding_box(css("h1"))
+  tab.reload()
+  expect before.y < 0.0 and tab.bounding_box(css("h1")) == before
 }
 
 test "in any window, the notice covers no other part of the game" {
