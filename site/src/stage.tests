@@ -1,6 +1,6 @@
 // Moving round the map, and seeing the square that's to be built on. These all need Chromium.
 import test_tabs { BoundingBox, BrowserTab, css, open_tab, wait }
-import ./helpers { about, is_inside, open_game, open_on_phone, use }
+import ./helpers { about, is_inside, open_game, open_on_phone, text, use }
 import ./rules/cell { all_cells }
 import ./rules/land { Land }
 import ./rules/plans { great_oasis, thirsty_oasis }
@@ -21,6 +21,32 @@ test "two quick swipes both move the map" {
   before = tab.bounding_box(css("#cell-E6"))
   for _ in 0..2 { swipe_left(tab) }
   expect (before.x - tab.bounding_box(css("#cell-E6")).x).round() == 120.0
+}
+
+// The middle of a square, from the corner of the stage.
+fn middle(tab: BrowserTab, cell: Str) -> (F64, F64) {
+  (square, frame) = (tab.bounding_box(css("#cell-{cell}")), tab.bounding_box(stage))
+  (square.x + square.width / 2.0 - frame.x, square.y + square.height / 2.0 - frame.y)
+}
+
+test "a short slide moves the map or uses the tool, and never both" {
+  set_time_limit(240s)
+  (tool, cell, least, most) = each(("clear", "F3", 0, 20), ("barley", "E3", 12, 12))
+  tab = open_on_phone()
+  use(tab, tool, "")
+  for distance in least..=most {
+    ((x, y), before) = (middle(tab, cell), about(tab, cell))
+    tab.finger_down(stage, x, y)
+    tab.finger_move(stage, x - F64(distance), y)
+    tab.finger_up()
+    (has_moved, was_used) = (middle(tab, cell) != (x, y), about(tab, cell) != before)
+    expect has_moved != was_used
+    expect (distance != 3 or was_used) and (distance != 20 or has_moved)
+    if was_used { tab.press("z") }
+    wait(1s)
+  }
+
+  expect text(tab, "#baskets") == "40 baskets"
 }
 
 test "a double tap doesn't zoom the map, even straight after a swipe" {
