@@ -1,4 +1,5 @@
 // Moving round the map, and seeing the square that's to be built on. These all need Chromium.
+import random
 import test_tabs { BoundingBox, BrowserTab, css, open_tab, wait }
 import ./helpers { about, is_inside, open_game, open_on_phone, text, use }
 import ./rules/cell { all_cells }
@@ -47,6 +48,53 @@ test "a short slide moves the map or uses the tool, and never both" {
   }
 
   expect text(tab, "#baskets") == "40 baskets"
+}
+
+test "whatever path a finger or a mouse takes, it uses the tool just if it hasn't moved the map" {
+  set_time_limit(240s)
+  (is_finger, is_zoomed) = each((true, true), (true, false), (false, true))
+  tab = open_on_phone()
+  if not is_zoomed { tab.click("Show all") }
+  use(tab, "palm", "")
+  var rng = random.new(1), seen = Set<Bool>()
+  for _ in 0..16 {
+    wait(5s)
+    (x, y) = middle(tab, "F3")
+    if is_finger {
+      tab.finger_down(stage, x, y)
+    } else {
+      tab.point_at(stage, x, y)
+      tab.pointer_down()
+    }
+
+    // Each stop is within what a browser takes for a tap, and half the paths end where they began.
+    var stops = List.filled_by(2, _ => (rng.float() * 14.0, rng.float() * 6.3)), has_moved = false
+    if rng.below(2) == 0 { stops.push((0.0, 0.0)) }
+    for (reach, angle) in stops {
+      (to_x, to_y) = (x + reach * angle.cos(), y + reach * angle.sin())
+      if is_finger { tab.finger_move(stage, to_x, to_y) } else { tab.point_at(stage, to_x, to_y) }
+      if middle(tab, "F3") != (x, y) { has_moved = true }
+    }
+
+    if is_finger { tab.finger_up() } else { tab.pointer_up() }
+
+    // A finger may lift over the next square, where the palm is refused.
+    was_used = tab.is_enabled("Undo") or tab.count(css(".toast")) > 0
+    expect was_used != has_moved
+    _ = seen.add(has_moved)
+    tab.press("z")
+  }
+
+  expect seen.has(is_zoomed) and (not is_finger or seen.has(false))
+}
+
+test "after the map is moved, Enter and the next tap still use the tool" {
+  set_time_limit(120s)
+  tab = open_on_phone()
+  swipe_left(tab)
+  tab.press_in(css("#cell-G4"), "enter")
+  tab.tap(css("#cell-E3"))
+  expect text(tab, "#baskets") == "20 baskets"
 }
 
 test "a double tap doesn't zoom the map, even straight after a swipe" {
