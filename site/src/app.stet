@@ -7,6 +7,7 @@ import widgets/toasts
 import widgets/tooltips
 import ./day
 import ./game
+import ./hand
 import ./keys
 import ./lost_save
 import ./panels/goal_card { GoalCard }
@@ -81,7 +82,10 @@ view Stage() {
     class="stage"
     class.zoomed={@zoom.scale > 1.0}
     on.focusin={if @zoom.scale > 1.0 { follow_the_keys() }}
-    on.pointermove={@zoom_before_lift = @zoom}
+    on.pointermove={
+      if @zoom != @zoom_before_lift { hand.move_map() }
+      @zoom_before_lift = @zoom
+    }
     on.pointerup={@zoom = @zoom_before_lift}
   >
     <Zoomable
@@ -89,7 +93,10 @@ view Stage() {
       zoom={edit @zoom}
       fills={true}
       most={4.0}
-      on.pointerdown={@zoom_before_lift = @zoom}
+      on.pointerdown={
+        hand.press_map()
+        @zoom_before_lift = @zoom
+      }
     >
       <Scene/>
     </Zoomable>

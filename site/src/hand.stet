@@ -29,6 +29,9 @@ pub var pointed: Cell? = none
 // The dry plot whose button is pointed at, or has the focus.
 pub var pointed_button: Cell? = none
 
+// Whether the map has moved since it was last pressed.
+pub var has_moved_map = false
+
 // The channel or plot whose sluice is being set.
 pub var first_pick: Cell? = none
 
@@ -55,6 +58,10 @@ pub fn pick_up(next: Tool) {
 pub fn drop_pick() { @first_pick = none }
 
 pub fn point_at(cell: Cell?) { @pointed = cell }
+
+pub fn press_map() { @has_moved_map = false }
+
+pub fn move_map() { @has_moved_map = true }
 
 pub fn point_at_button(plot: Cell) { (@pointed, @pointed_button) = (none, plot) }
 

@@ -45,7 +45,7 @@ pub view Squares() {
           hand.point_at(cell)
         }
         on.blur={hand.point_at(none)}
-        on.click={hand.use_on(cell)}
+        on.click={if is_tap(event) { hand.use_on(cell) }}
         on.keydown.enter={hand.use_on(cell)}
         on.keydown.space.prevent={hand.use_on(cell)}
       />
@@ -55,6 +55,10 @@ pub view Squares() {
     <Cursor cell={@tab_stop} kind="keyboard"/>
   </g>
 }
+
+// A browser sends a click after a short slide too. One with no count came from no pointer, as a
+// screen reader's may.
+fn is_tap(click: PointerEvent) -> Bool { click.click_count == 0 or not hand.has_moved_map }
 
 // Marks a sluice's first pick and what it may draw from, in front of anything that could hide them.
 view Choices(first: Cell) {
