@@ -5,8 +5,8 @@ import ./hand { Tool }
 import ./helpers { about, open_game, open_on_phone, text, use }
 import ./rules/cell { all_cells }
 import ./rules/plans {
-  oasis_in_need_of_a_short_cut, oasis_in_need_of_shade, oasis_with_dry_silt, play, great_oasis,
-  strained, thirsty_oasis,
+  crowded_oasis, oasis_in_need_of_a_short_cut, oasis_in_need_of_shade, oasis_with_dry_silt, play,
+  great_oasis, strained, thirsty_oasis,
 }
 
 with test_tabs
@@ -14,8 +14,13 @@ with test_tabs
 const oasis = oasis_with_dry_silt()
 
 // The plots that have a button.
-fn offered(tab: BrowserTab) -> Text {
-  tab.texts(css("#dry-plots button")).join(" ").replace("Water ", "").replace(" today", "")
+fn offered(tab: BrowserTab) -> Text { plots_of(tab, "#dry-plots button") }
+
+// The plots whose button is marked as unavailable.
+fn marked(tab: BrowserTab) -> Text { plots_of(tab, "#dry-plots button[aria-disabled=true]") }
+
+fn plots_of(tab: BrowserTab, buttons: Str) -> Text {
+  tab.texts(css(buttons)).join(" ").replace("Water ", "").replace(" today", "")
 }
 
 test "each plot that must wait has a button, by column and then by row" {
@@ -97,6 +102,40 @@ test "a press that would leave a plot dry for two days says why, and changes not
   expect tab.stored(:local, "oasis") == json.encode(short) and tab.count(css(".cursor-picked")) == 1
   tab.press("escape")
   expect tab.is_disabled("Undo")
+}
+
+test "buttons that yesterday's dry plots leave no room for are marked, until a palm makes room" {
+  set_time_limit(120s)
+  tab = open_on_phone()
+  tab.store(:local, "oasis", json.encode(crowded_oasis()))
+  expect tab.count(css("#dry-plots button")) == 7 and marked(tab) == ""
+  tab.click("Skip to dawn")
+  all_seven = "C4 C6 D2 E3 E5 E6 G4"
+  expect offered(tab) == all_seven and marked(tab) == all_seven
+  expect tab.name_of(css("#dry-plots button:first-child")) == "Water C4 today"
+  tab.tap("Water C4 today")
+  expect tab.has_text(
+    css(".toast", showing: "C4"),
+    "The plots that were dry yesterday have first claim, and leave no room for C4 today.",
+  )
+
+  boxes = tab.bounding_boxes(css("#dry-plots button")).map(box => (box.x, box.width, box.height))
+  use(tab, "palm", "C4")
+  expect offered(tab) == all_seven and marked(tab) == "C6 D2 E3 E5 E6 G4"
+  expect tab.bounding_boxes(css("#dry-plots button")).map(box => (box.x, box.width, box.height))
+    == boxes
+  tab.press("z")
+  expect marked(tab) == all_seven
+}
+
+test "buttons that would overfill tomorrow are marked, and still give the reason" {
+  set_time_limit(120s)
+  tab = open_game(crowded_oasis())
+  use(tab, "melons", "F3 C5")
+  expect offered(tab) == "C7 D8 E8 F6 G6 G8 H7" and marked(tab) == "G8 H7"
+  if each(false, true) { tab.hover("Water H7 today") } else { tab.focus("Water H7 today") }
+  expect text(tab, "#hint")
+    == "The keeper can't find room for every plot in today's and tomorrow's rounds. Save water elsewhere first."
 }
 
 const g7_preview = "Water G7 today. F5 would wait instead. Harvest: 57 → 64. Filling: 1 h 45 min → 2 h 15 min. To spare: 1 h 3 min → 33 min."
