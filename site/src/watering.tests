@@ -1,6 +1,7 @@
 // The buttons that give a dry plot today's water.
 import json
-import test_tabs { BrowserTab, css, open_tab }
+import random
+import test_tabs { BrowserTab, css, open_tab, wait }
 import ./hand { Tool }
 import ./helpers { about, open_game, open_on_phone, text, use }
 import ./rules/cell { all_cells }
@@ -136,6 +137,44 @@ test "buttons that would overfill tomorrow are marked, and still give the reason
   if each(false, true) { tab.hover("Water H7 today") } else { tab.focus("Water H7 today") }
   expect text(tab, "#hint")
     == "The keeper can't find room for every plot in today's and tomorrow's rounds. Save water elsewhere first."
+}
+
+// Presses each button in turn, and takes back those presses that change the game.
+fn refused(tab: BrowserTab) -> Text {
+  var plots = List<Text>()
+  for plot in offered(tab).words() {
+    before = tab.stored(:local, "oasis")
+    tab.press_in("Water {plot} today", "enter")
+    if tab.stored(:local, "oasis") == before { plots.push(plot) } else { tab.press("z") }
+  }
+
+  plots.join(" ")
+}
+
+test "after any change, the buttons that are marked are just those whose press is refused" {
+  set_time_limit(240s)
+  start = [crowded_oasis(), oasis_in_need_of_shade(), oasis_in_need_of_a_short_cut()][each(0..3)]
+  tab = open_game(start)
+  var rng = random.new(1), marks = 0, buttons = 0
+  for change in "palm melons press undo day clear undo other_tab reload melons day press".words() {
+    plot = start.layout.plots[rng.below(start.layout.plots.size)].cell.name()
+    match change {
+      "press" => tab.press_in(css("#dry-plots button:last-child"), "enter")
+      "undo" => tab.press("z")
+      "day" => tab.press("s")
+      "other_tab" => tab.store(:local, "oasis", json.encode(start))
+      "reload" => tab.reload()
+      else => use(tab, change, plot)
+    }
+
+    shown = marked(tab)
+    expect shown == refused(tab)
+    marks += shown.words().list().size
+    buttons += tab.count(css("#dry-plots button"))
+    wait(5s)
+  }
+
+  expect 0 < marks < buttons
 }
 
 const g7_preview = "Water G7 today. F5 would wait instead. Harvest: 57 → 64. Filling: 1 h 45 min → 2 h 15 min. To spare: 1 h 3 min → 33 min."
