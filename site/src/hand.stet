@@ -99,6 +99,13 @@ fn pick_first(cell: Cell) {
 // Whether a plot has a button under "Water is short", and it's on.
 pub fn has_live_button(plot: Cell) -> Bool { day.phase == :dawn and game.oasis.waiting().has(plot) }
 
+// Whether a plot's button is on, but its press would be refused.
+pub fn has_marked_button(plot: Cell) -> Bool {
+  if not has_live_button(plot) { return false }
+  _ = game.oasis.watering_today(plot) catch _ { return true }
+  false
+}
+
 pub fn water_today(plot: Cell) {
   if not has_live_button(plot) { return }
   game.water_today(plot) catch refusal { return explain(words.refusal(refusal)) }

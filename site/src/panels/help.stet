@@ -32,7 +32,7 @@ pub view Help(on.close) {
         "The plots stand in a line for water, with those that were dry at its head. The keeper goes down the line once, and may refuse work that a different order would have allowed."
       </p>
       <p>
-        "When water is short, each plot that must wait has a button under the shares, such as “Water G7 today”. Press it at dawn, for free, to move that plot to the head of the line, and whoever no longer fits waits instead. Yesterday's dry plots still come first, and the keeper refuses a press that would leave any plot dry for two days running."
+        "When water is short, each plot that must wait has a button under the shares, such as “Water G7 today”. Press it at dawn, for free, to move that plot to the head of the line, and whoever no longer fits waits instead. Yesterday's dry plots still come first, and the keeper refuses a press that would leave any plot dry for two days running. Such a button is struck through."
       </p>
       <h3>"Reading the board"</h3>
       <p>

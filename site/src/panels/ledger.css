@@ -13,5 +13,13 @@ small { color: var(--faint-ink); }
 #shortage { margin: 0.5rem 0 0; padding: 0.4rem 0.7rem; border-radius: 0.5rem; background: #f8dcc8; color: #7d2314; }
 #dry-plots { display: grid; grid-template-columns: repeat(auto-fill, minmax(9rem, 1fr)); gap: 0.4rem; margin-top: 0.4rem; outline: none; }
 
+#dry-plots [aria-disabled="true"] {
+  border: 1px dashed var(--faint-ink);
+  background: none;
+  color: var(--faint-ink);
+  opacity: 1;
+  text-decoration: line-through;
+}
+
 .turns { --background: var(--paper); --row-background: var(--paper); max-height: 21rem; font-size: 0.85rem; }
 .turns :global(td) { height: auto; padding-block: 0.25rem; }

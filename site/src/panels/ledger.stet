@@ -69,8 +69,10 @@ view Shares() {
 }
 
 view WaterButton(plot: Cell) {
+  // A button that's `disabled` can't be focused or pressed, and so couldn't give its reason.
   <button
     disabled={not hand.has_live_button(plot)}
+    aria-disabled={if hand.has_marked_button(plot) { true } else { none }}
     on.pointermove={hand.point_at_button(plot)}
     on.pointerleave={hand.leave_button(plot)}
     on.focus={hand.point_at_button(plot)}
