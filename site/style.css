@@ -16,7 +16,16 @@
   --sign-height: 0rem;
 }
 
-@media (max-width: 62rem) { :root { --bar-height: 3.7rem; } }
+@media (max-width: 62rem) {
+  :root {
+    --bar-height: 3.7rem;
+    --toast-room: clamp(0.5rem, 100dvh - 18rem, 6rem);
+
+    /* What takes the focus is scrolled clear of them both, and of a toast if there's room. */
+    scroll-padding: 0.5rem 0 calc(var(--bar-height) + var(--sign-height) + var(--toast-room));
+  }
+}
+
 :root:has(.unsaved) { --sign-height: 2rem; }
 
 /* The sign moves into an open dialog, which leaves a strip below itself for it. */

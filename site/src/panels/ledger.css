@@ -21,5 +21,10 @@ small { color: var(--faint-ink); }
   text-decoration: line-through;
 }
 
+/* In one column, a focused button's preview is at the top of the window. */
+@media (max-width: 62rem) {
+  #dry-plots button { scroll-margin-top: min(8rem, 35dvh); }
+}
+
 .turns { --background: var(--paper); --row-background: var(--paper); max-height: 21rem; font-size: 0.85rem; }
 .turns :global(td) { height: auto; padding-block: 0.25rem; }

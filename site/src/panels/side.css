@@ -6,6 +6,7 @@ aside {
   margin-bottom: var(--sign-height);
   padding: 1rem 1.1rem 0.6rem;
   overflow-y: auto;
+  scroll-padding: 0.5rem;
   border-left: 1px solid var(--rule);
 }
 
@@ -13,11 +14,13 @@ aside {
 #clock { font: 600 1.8rem var(--font-heading); font-variant-numeric: tabular-nums lining-nums; }
 
 .controls { display: grid; grid-template-columns: 3fr 2fr; gap: 0.5rem; }
-.controls button { min-height: 2.6rem; }
+
+/* With large text the labels wrap, so that neither button is pushed out of the window. */
+.controls button { min-height: 2.6rem; padding: 0 0.25rem; line-height: 1.15; white-space: normal; }
 
 /* The buttons stay in reach, so that the map can be watched as the spring opens. */
 @media (max-width: 62rem) {
-  aside { padding-bottom: 4.5rem; border: 0; }
+  aside { padding-bottom: calc(var(--bar-height) + var(--toast-room)); border: 0; }
 
   .controls {
     position: fixed;
