@@ -63,9 +63,8 @@ pub const windows: List<(Int, Int)> = [
 // Whether all of an element is in the window, and clear of the parts that stay put as it scrolls.
 pub fn is_in_sight(tab: BrowserTab, target: Str, window: (Int, Int)) -> Bool {
   box = tab.bounding_box(target)
-  parts = css(
-    "body:not(:has(dialog)) .controls:not(:focus-within), .for-button #hint, .unsaved, .toast"
-  )
+  parts =
+    css("body:not(:has(dialog)) .controls:not(:focus-within), .for-button #hint, .unsaved, .toast")
   covers = if tab.count(parts) > 0 { tab.bounding_boxes(parts) } else { [] }
   is_inside(box, BoundingBox { x: 0.0, y: 0.0, width: F64(window.0), height: F64(window.1) })
     and covers.all(part => part == box or not part.overlaps(box))

@@ -82,7 +82,7 @@ test "a game that's open can be saved again once the site's data is cleared to m
   expect text(tab, "#day") == "Day 5" and is_kept(tab) and not tab.is_visible(sign)
 }
 
-test "in any window the sign moves no control, stays in sight, and leaves the game in reach" {
+test "in any window the sign moves no square or tool, stays in sight, and leaves the game in reach" {
   set_time_limit(240s)
   window = windows[each(0..windows.size)]
   tab = open_game(oasis_with_dry_silt())

@@ -1,6 +1,6 @@
 .unsaved-place { display: contents; }
 
-/* It's at the foot of the side panel, which makes room for it, so that no control moves. */
+/* The side panel makes room for it at its foot, so that the map and the tools don't move. */
 .unsaved {
   position: fixed;
   inset: auto 0 var(--bar-height) auto;
