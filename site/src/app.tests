@@ -35,6 +35,13 @@ test "work that's refused costs nothing, and says why" {
   expect text(tab, "#baskets") == "10 baskets" and tab.count(css(".scene .house")) == 3
 }
 
+test "the last plot can't be cleared" {
+  tab = open_tab("/")
+  use(tab, "clear", "F3 C5 C6")
+  expect text(tab, ".toast") == "The spring needs at least one plot to run to. ×"
+  expect tab.count(css(".bed")) == 1
+}
+
 test "pointing at a cell says what the work would change" {
   tab = open_tab("/")
   use(tab, "channel", "G4")

@@ -41,3 +41,15 @@ test "the last goal is celebrated once, and the game goes on" {
   pass_day(tab)
   expect tab.count(css("#feast")) == 0 and text(tab, ".goal p").starts_with("Every goal is met.")
 }
+
+test "after the last goal, the player can look at other lands and still stay" {
+  tab = open_game(great_oasis(:cliff).tomorrow())
+  pass_day(tab)
+  before = (text(tab, "#day, #baskets"), tab.stored(:local, "oasis"))
+  expect text(tab, "dialog h2") == "A great oasis"
+  tab.click("Try another land")
+  expect text(tab, "dialog h2") == "Found a new oasis"
+  tab.click("Stay here")
+  expect tab.count(css("dialog")) == 0
+  expect (text(tab, "#day, #baskets"), tab.stored(:local, "oasis")) == before
+}

@@ -197,6 +197,24 @@ test "pointing at a button previews it, even between a sluice's picks" {
   expect text(tab, "#hint").starts_with("Set C5 to draw from D5")
 }
 
+test "a focused button's preview comes back when the mouse leaves the map, but a square's doesn't" {
+  set_time_limit(120s)
+  tab = open_game(oasis)
+  tab.resize(1280, 800)
+  tab.focus("Water G7 today")
+  tab.hover(css("#cell-A1"))
+  expect text(tab, "#hint") == "Rock." and tab.count(css(".for-button")) == 0
+  tab.hover(css("#clock"))
+  expect text(tab, "#hint") == g7_preview and tab.count(css(".for-button")) == 1
+
+  // The focus can leave a button without taking the hint from the mouse's square.
+  tab.hover(css("#cell-A1"))
+  tab.focus("Skip to dawn")
+  expect text(tab, "#hint") == "Rock."
+  for button in ["Water G7 today", "Skip to dawn"] { tab.focus(button) }
+  expect text(tab, "#hint") == Tool.barley.advice()
+}
+
 test "in a narrow window the preview is in sight, and doesn't move the buttons" {
   set_time_limit(120s)
   tab = open_game(oasis)
