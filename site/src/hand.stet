@@ -1,7 +1,8 @@
-// The tool that the player holds, and the cell or the button that they point at.
+// The tool that the player holds, and what they do with it.
 import widgets/toasts
 import ./day
 import ./game
+import ./pointing
 import ./rules/cell { Cell }
 import ./rules/layout { Work }
 import ./words
@@ -24,10 +25,6 @@ pub fn Tool.advice(self) -> Text {
 }
 
 pub var tool = Tool.barley
-pub var pointed: Cell? = none
-
-// The dry plot whose button is pointed at, or has the focus.
-pub var pointed_button: Cell? = none
 
 // Whether the map has moved since it was last pressed.
 pub var has_moved_map = false
@@ -57,27 +54,12 @@ pub fn pick_up(next: Tool) {
 
 pub fn drop_pick() { @first_pick = none }
 
-pub fn point_at(cell: Cell?) { @pointed = cell }
-
 pub fn press_map() { @has_moved_map = false }
 
 pub fn move_map() { @has_moved_map = true }
 
-pub fn point_at_button(plot: Cell) { (@pointed, @pointed_button) = (none, plot) }
-
-pub fn leave_button(plot: Cell) {
-  if @pointed_button == plot { @pointed_button = none }
-}
-
-// A button that's removed or turned off never hears the pointer or the focus leave.
-task leave_lost_button {
-  run while @pointed_button is some(plot) and not has_live_button(plot)
-
-  @pointed_button = none
-}
-
 pub fn use_on(cell: Cell) {
-  @pointed = cell
+  pointing.at_square(cell)
   if @tool == :look { return }
   if day.phase != :dawn { return explain(words.round_has_begun) }
   (work, place) = work_on(cell) else return pick_first(cell)

@@ -1,7 +1,7 @@
 // The shadow board, on which the keeper marks the day's turns.
 import ../game
-import ../hand
 import ../point { line }
+import ../pointing
 import ../rules/round { Turn }
 import ../words
 import ./dial { Band, label_spots, sector }
@@ -24,7 +24,7 @@ pub view Board(minute: F64) {
     </pattern>
     <path class="edge" d="M-196-20H196V4A196 196 0 0 1-196 4Z"/>
     <path class="face" d="M-196-26H196V0A196 196 0 0 1-196 0Z"/>
-    <g on.pointerleave={hand.point_at(none)}>
+    <g on.pointerleave={pointing.leave_squares()}>
       for i, turn in game.forecast.round.turns key i { <Sector turn={turn}/> }
     </g>
     <Shadow minute={minute}/>
@@ -42,9 +42,9 @@ view Sector(turn: Turn) {
   <path
     class="sector family-{@family?.name else "none"}"
     class.filling={@family is none}
-    class.pointed={hand.pointed == @cell}
+    class.pointed={pointing.square == @cell}
     d={sector(turn.start, turn.end())}
-    on.pointerenter={hand.point_at(@cell)}
+    on.pointerenter={pointing.at_square(@cell)}
   />
   if @family is some(family) {
     for i, at in label_spots(turn.start, turn.end()) key i {

@@ -4,6 +4,7 @@ import extra/data_table
 import widgets/tabs
 import ../game
 import ../hand
+import ../pointing
 import ../rules/cell { Cell }
 import ../rules/forecast { Share }
 import ../rules/round { Turn }
@@ -25,7 +26,7 @@ pub view Ledger() {
       selected={@leaf}
       on.select={
         @leaf = value
-        if hand.pointed_button is some(plot) { hand.leave_button(plot) }
+        pointing.leave_buttons()
       }
     >
       view label(it) { {it.title} }
@@ -73,10 +74,10 @@ view WaterButton(plot: Cell) {
   <button
     disabled={not hand.has_live_button(plot)}
     aria-disabled={if hand.has_marked_button(plot) { true } else { none }}
-    on.pointermove={hand.point_at_button(plot)}
-    on.pointerleave={hand.leave_button(plot)}
-    on.focus={hand.point_at_button(plot)}
-    on.blur={hand.leave_button(plot)}
+    on.pointermove={pointing.at_button(plot)}
+    on.pointerleave={pointing.leave_button(plot)}
+    on.focus={pointing.at_button(plot)}
+    on.blur={pointing.leave_button(plot)}
     on.click={hand.water_today(plot)}
   >
     {words.water_today(plot)}

@@ -4,6 +4,7 @@ import ../day
 import ../game
 import ../hand { Tool }
 import ../point { Point }
+import ../pointing
 import ../rules/cell { Cell }
 import ../rules/oasis { sluice_price }
 import ../scene/garden { Rows }
@@ -12,10 +13,9 @@ import ../scene/palm { Palm, Stance }
 import ../words
 
 pub view Toolbar() {
-  live hint = match hand.pointed {
-    some(cell) => preview(cell)
-    none if hand.pointed_button is some(plot) and hand.has_live_button(plot) =>
-      preview_watering(plot)
+  live hint = match pointing.target {
+    some(:square(cell)) => preview(cell)
+    some(:button(plot)) => preview_watering(plot)
     none if hand.first_pick is some(first) =>
       words.second_pick(game.oasis.layout, first, hand.choices)
     none if day.phase == :dawn => hand.tool.advice()
@@ -24,7 +24,7 @@ pub view Toolbar() {
 
   <section
     class="toolbar"
-    class.for-button={hand.pointed is none and hand.pointed_button is not none}
+    class.for-button={pointing.target is some(:button(_))}
     aria-label="Tools"
   >
     <p id="hint">{@hint}</p>

@@ -2,6 +2,7 @@
 import ../day
 import ../game
 import ../hand
+import ../pointing
 import ./keeper { Keeper, Sign }
 import ./light { Night, Shadows }
 import ../rules/cell { Cell, all_cells }
@@ -37,7 +38,7 @@ pub view Scene() {
         for garden in game.forecast.gardens key garden.plot.cell { <Bed garden={garden}/> }
         if day.phase == :dawn { <Marks/> }
         <Channels rota={game.oasis.rota}/>
-        if hand.tool is :look | :sluice and hand.pointed is some(cell) {
+        if hand.tool is :look | :sluice and pointing.square is some(cell) {
           <Route layout={@layout} cell={cell}/>
         }
         <Course network={@layout.network} turns={game.forecast.round.turns}/>
@@ -58,7 +59,7 @@ pub view Scene() {
 view Upright(cell: Cell) {
   <g
     transform={standing_at(cell)}
-    class.in-the-way={hand.pointed is some(pointed) and hides(cell, pointed)}
+    class.in-the-way={pointing.square is some(pointed) and hides(cell, pointed)}
   >
     if game.oasis.layout.land.ground(cell) == :rock {
       <Rock cell={cell}/>

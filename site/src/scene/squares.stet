@@ -1,6 +1,7 @@
 // The cells as controls, which lie invisibly over the picture.
 import ../game
 import ../hand
+import ../pointing
 import ../rules/cell { Cell, all_cells }
 import ../rules/layout { Layout, Work }
 import ../words
@@ -25,7 +26,7 @@ pub view Squares() {
   }
 
   // The keys slide a zoomed map under a resting mouse, so only a mouse that moves is pointing.
-  <g on.keydown={step(event)} on.pointerleave={hand.point_at(none)}>
+  <g on.keydown={step(event)} on.pointerleave={pointing.leave_squares()}>
     for cell in all_cells key cell {
       <rect
         id="cell-{cell.name()}"
@@ -39,18 +40,18 @@ pub view Squares() {
         tabindex={if cell == @tab_stop { 0 } else { -1 }}
         aria-label="{cell.name()}: {words.place(game.oasis.layout, game.forecast, cell)}"
         aria-pressed={if hand.first_pick == cell { true } else { none }}
-        on.pointermove={hand.point_at(cell)}
+        on.pointermove={pointing.at_square(cell)}
         on.focus={
           @tab_stop = cell
-          hand.point_at(cell)
+          pointing.at_square(cell)
         }
-        on.blur={hand.point_at(none)}
+        on.blur={pointing.leave_squares()}
         on.click={if is_tap(event) { hand.use_on(cell) }}
         on.keydown.enter={hand.use_on(cell)}
         on.keydown.space.prevent={hand.use_on(cell)}
       />
     }
-    if hand.pointed is some(cell) { <Cursor cell={cell} kind="pointed"/> }
+    if pointing.square is some(cell) { <Cursor cell={cell} kind="pointed"/> }
     if hand.first_pick is some(cell) { <Choices first={cell}/> }
     <Cursor cell={@tab_stop} kind="keyboard"/>
   </g>
