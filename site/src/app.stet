@@ -7,7 +7,7 @@ import widgets/toasts
 import widgets/tooltips
 import ./day
 import ./game
-import ./hand
+import ./gesture
 import ./keys
 import ./lost_save
 import ./panels/goal_card { GoalCard }
@@ -63,6 +63,7 @@ view Stage() {
     Zoom()
   }
 
+  // Zoomable zooms in as a double tap lifts. Here that plants two palms, so no lift moves the map.
   var zoom_before_lift = Zoom()
 
   // A click gives a square the focus too, but doesn't make it :focus-visible.
@@ -76,14 +77,13 @@ view Stage() {
     )
   }
 
-  // Zoomable zooms in as a double tap lifts. Here that plants two palms, so no lift moves the map.
   // An element that heard both the press and the moves would take the pointer from Zoomable.
   <div
     class="stage"
     class.zoomed={@zoom.scale > 1.0}
     on.focusin={if @zoom.scale > 1.0 { follow_the_keys() }}
     on.pointermove={
-      if @zoom != @zoom_before_lift { hand.move_map() }
+      gesture.follow(@zoom)
       @zoom_before_lift = @zoom
     }
     on.pointerup={@zoom = @zoom_before_lift}
@@ -94,7 +94,7 @@ view Stage() {
       fills={true}
       most={4.0}
       on.pointerdown={
-        hand.press_map()
+        gesture.begin(@zoom)
         @zoom_before_lift = @zoom
       }
     >

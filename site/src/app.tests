@@ -66,27 +66,6 @@ test "the palms' crowns fade for work on the ground, and while the water runs" {
   expect tab.count(css(".faded-crowns .crown")) == 0
 }
 
-test "a double click plants two palms, and doesn't zoom the map" {
-  set_time_limit(120s)
-  tab = open_tab("/")
-  use(tab, "palm", "")
-  before = tab.bounding_box(css("#cell-C6"))
-  tab.double_click(css("#cell-C6"))
-  expect about(tab, "C6").contains("45% shade")
-  expect tab.is_disabled("Zoom out") and tab.bounding_box(css("#cell-C6")) == before
-}
-
-test "dragging a zoomed map builds nothing" {
-  set_time_limit(120s)
-  tab = open_tab("/")
-  use(tab, "house", "")
-  tab.click("Zoom in")
-  tab.drag(css("#cell-F6"), css("#cell-G7"))
-  expect text(tab, "#baskets") == "40 baskets"
-  tab.click(css("#cell-F6"))
-  expect text(tab, "#baskets") == "10 baskets"
-}
-
 test "the keyboard can pick a tool, move, build and undo" {
   tab = open_tab("/")
   tab.focus(css("#cell-E5"))

@@ -26,9 +26,6 @@ pub fn Tool.advice(self) -> Text {
 
 pub var tool = Tool.barley
 
-// Whether the map has moved since it was last pressed.
-pub var has_moved_map = false
-
 // The channel or plot whose sluice is being set.
 pub var first_pick: Cell? = none
 
@@ -53,10 +50,6 @@ pub fn pick_up(next: Tool) {
 }
 
 pub fn drop_pick() { @first_pick = none }
-
-pub fn press_map() { @has_moved_map = false }
-
-pub fn move_map() { @has_moved_map = true }
 
 pub fn use_on(cell: Cell) {
   pointing.at_square(cell)

@@ -1,5 +1,6 @@
 // The cells as controls, which lie invisibly over the picture.
 import ../game
+import ../gesture
 import ../hand
 import ../pointing
 import ../rules/cell { Cell, all_cells }
@@ -46,7 +47,7 @@ pub view Squares() {
           pointing.at_square(cell)
         }
         on.blur={pointing.leave_squares()}
-        on.click={if is_tap(event) { hand.use_on(cell) }}
+        on.click={if gesture.is_tap(event) { hand.use_on(cell) }}
         on.keydown.enter={hand.use_on(cell)}
         on.keydown.space.prevent={hand.use_on(cell)}
       />
@@ -56,10 +57,6 @@ pub view Squares() {
     <Cursor cell={@tab_stop} kind="keyboard"/>
   </g>
 }
-
-// A browser sends a click after a short slide too. One with no count came from no pointer, as a
-// screen reader's may.
-fn is_tap(click: PointerEvent) -> Bool { click.click_count == 0 or not hand.has_moved_map }
 
 // Marks a sluice's first pick and what it may draw from, in front of anything that could hide them.
 view Choices(first: Cell) {
