@@ -24,20 +24,28 @@ pub live is_unsaved = @slot.has_failed
 pub live forecast = @oasis.forecast()
 pub live can_undo = @history.can_undo()
 
-// Fails with a Refusal if the work can't be done.
-pub fn build(work: Work, cell: Cell) {
-  proved require day.phase == :dawn
+// A change that the player asks for at dawn, which is one step for Undo.
+pub type Move = build(work: Work, cell: Cell) | water_today(plot: Cell)
 
-  before = copy @oasis
-  if save(before.after(work, cell)) { @history.record(before) }
+// The oasis that a move would leave. Fails with a Refusal if it can't be made.
+pub fn after(move: Move) -> Oasis {
+  match move {
+    :build(work, cell) => @oasis.after(work, cell)
+    :water_today(plot) => @oasis.watering_today(plot)
+  }
 }
 
-// Fails with a Refusal if the plot has to go on waiting.
-pub fn water_today(plot: Cell) {
+pub fn allows(move: Move) -> Bool {
+  _ = after(move) catch _ { return false }
+  true
+}
+
+// Fails with a Refusal if the move can't be made.
+pub fn make(move: Move) {
   proved require day.phase == :dawn
 
   before = copy @oasis
-  if save(before.watering_today(plot)) { @history.record(before) }
+  if save(after(move)) { @history.record(before) }
 }
 
 pub fn take_back() {

@@ -1,7 +1,7 @@
 // The tool that the player holds, and what they do with it.
 import widgets/toasts
 import ./day
-import ./game
+import ./game { Move }
 import ./pointing
 import ./rules/cell { Cell }
 import ./rules/layout { Work }
@@ -33,13 +33,8 @@ tested claim @first_pick is none or (@tool == :sluice and day.phase == :dawn)
 
 // The squares that the first pick would be allowed to draw from.
 pub live choices: List<Cell> = match @first_pick {
-  some(first) => first.neighbors().filter(source => may_draw_from(first, source))
+  some(first) => first.neighbors().filter(source => game.allows(:build(:draw_from(source), first)))
   none => []
-}
-
-fn may_draw_from(cell: Cell, source: Cell) -> Bool {
-  _ = game.oasis.after(:draw_from(source), cell) catch _ { return false }
-  true
 }
 
 pub live can_take_back = (game.can_undo or @first_pick is not none) and day.phase == :dawn
@@ -56,8 +51,7 @@ pub fn use_on(cell: Cell) {
   if @tool == :look { return }
   if day.phase != :dawn { return explain(words.round_has_begun) }
   (work, place) = work_on(cell) else return pick_first(cell)
-  game.build(work, place) catch refusal { return explain(words.refusal(refusal)) }
-  drop_pick()
+  attempt(:build(work, place))
 }
 
 // The work that using the tool on a cell would ask for, and where it would be done.
@@ -76,14 +70,18 @@ pub fn has_live_button(plot: Cell) -> Bool { day.phase == :dawn and game.oasis.w
 
 // Whether a plot's button is on, but its press would be refused.
 pub fn has_marked_button(plot: Cell) -> Bool {
-  if not has_live_button(plot) { return false }
-  _ = game.oasis.watering_today(plot) catch _ { return true }
-  false
+  has_live_button(plot) and not game.allows(:water_today(plot))
 }
 
 pub fn water_today(plot: Cell) {
-  if not has_live_button(plot) { return }
-  game.water_today(plot) catch refusal { return explain(words.refusal(refusal)) }
+  if has_live_button(plot) { attempt(:water_today(plot)) }
+}
+
+// A move that's refused keeps a sluice's first pick.
+fn attempt(move: Move) {
+  proved require day.phase == :dawn
+
+  game.make(move) catch refusal { return explain(words.refusal(refusal)) }
   drop_pick()
 }
 

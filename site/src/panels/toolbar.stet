@@ -52,7 +52,7 @@ fn preview(cell: Cell) -> Text {
   }
 
   (work, place) = hand.work_on(cell) else return here
-  next = game.oasis.after(work, place) catch refusal {
+  next = game.after(:build(work, place)) catch refusal {
     // A sluice's refusal is about the first pick, and not the square that `here` describes.
     if place != cell { return words.refusal(refusal) }
     return match refusal {
@@ -66,7 +66,7 @@ fn preview(cell: Cell) -> Text {
 }
 
 fn preview_watering(plot: Cell) -> Text {
-  next = game.oasis.watering_today(plot) catch refusal { return words.refusal(refusal) }
+  next = game.after(:water_today(plot)) catch refusal { return words.refusal(refusal) }
   offer = words.watering_offer(plot, game.oasis.losing_turn(next))
   "{offer} {words.effects(game.forecast, next.forecast())}"
 }
