@@ -19,8 +19,8 @@ import ./scene/light
 import ./scene/scene { Scene }
 
 // No handler, including one that's added later, changes the oasis while a round is under way,
-// since each caller of `save` has to prove that it's dawn.
-claim never uses Storage.set except [game.save]
+// since each caller of `change_to` has to prove that it's dawn.
+claim never uses Storage.set except [game.change_to]
 
 // Nor does one cut a round short to get at the oasis.
 claim never uses day.rewind except [game.start_at_dawn]

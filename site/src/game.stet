@@ -20,7 +20,7 @@ var history = undo.History<Oasis>.new(max_steps: 100)
 
 pub live oasis = @slot.value
 pub live is_new_camp = @slot.found is none
-pub live is_unsaved = @slot.has_failed
+pub live has_save_failed = @slot.has_failed
 pub live forecast = @oasis.forecast()
 pub live can_undo = @history.can_undo()
 
@@ -45,14 +45,14 @@ pub fn make(move: Move) {
   proved require day.phase == :dawn
 
   before = copy @oasis
-  if save(after(move)) { @history.record(before) }
+  if change_to(after(move)) { @history.record(before) }
 }
 
 pub fn take_back() {
   proved require day.phase == :dawn
 
   var earlier = copy @oasis
-  if @history.undo(edit earlier) { _ = save(earlier) }
+  if @history.undo(edit earlier) { _ = change_to(earlier) }
 }
 
 // Returns false if there's no harvest, because another tab has replaced the oasis.
@@ -60,35 +60,44 @@ pub fn end_day() -> Bool {
   proved require day.phase != :dawn  // There's no harvest without a round.
 
   start_at_dawn()
-  save(@oasis.tomorrow())
+  change_to(@oasis.tomorrow())
 }
 
 pub fn found(land: Land) {
   start_at_dawn()
-  _ = save(Oasis(land))
+  _ = change_to(Oasis(land))
 }
 
-// Every change goes through here, as app.stet claims. A tab that was asleep may have missed
-// another's saves. It then catches up, leaves the newer game alone, and returns false.
-fn save(next: Oasis) -> Bool {
+// Every change goes through here, as app.stet claims. Returns whether it was made, which it is even
+// if there's no room to save it.
+fn change_to(next: Oasis) -> Bool {
   proved require day.phase == :dawn
 
   // A sleeping tab can miss a damaged save too, which this is about to replace.
   lost_save.look()
+  is_made = replace_or_catch_up(next)
+  retry_if_storage_was_cleared()
+  lost_save.note_own_save()
+
+  if not is_made { toasts.show(words.changed_elsewhere, kind: :warning) }
+  is_made
+}
+
+// A tab that was asleep may have missed another's saves. It then takes the newer game, leaves that
+// alone, and returns false.
+fn replace_or_catch_up(next: Oasis) -> Bool {
   shown = copy @oasis
-  is_saved = @slot.change(saved => {
-    if saved != shown { return false }
-    saved = next
+  @slot.change(latest => {
+    if latest != shown { return false }
+    latest = next
     true
   })
+}
 
-  // After a failure, `change` won't write over any outside change. But if the player has cleared
-  // the site's data to make room, there's nothing to write over.
-  if @is_unsaved and Storage.get(:local, save_key) is none { @slot.set(@oasis) }
-
-  lost_save.note_own_save()
-  if not is_saved { toasts.show(words.changed_elsewhere, kind: :warning) }
-  is_saved
+// After a failure, `change` won't write over any outside change. But if the player has cleared the
+// site's data to make room, there's nothing to write over.
+fn retry_if_storage_was_cleared() {
+  if @has_save_failed and Storage.get(:local, save_key) is none { @slot.set(@oasis) }
 }
 
 // What could be undone, a sluice's first pick and the round that was under way all belong to an

@@ -4,7 +4,7 @@ import ../game
 import ../words
 
 pub view UnsavedSign() {
-  if game.is_unsaved {
+  if game.has_save_failed {
     // A day can end behind a dialog, which would hide a plain alert from a screen reader too.
     <div class="unsaved-place">
       <p class="unsaved" role="alert" popover="manual" on.mount={Window.show_above_modals(element)}>
