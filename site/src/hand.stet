@@ -5,24 +5,8 @@ import ./game { Move }
 import ./pointing
 import ./rules/cell { Cell }
 import ./rules/layout { Work }
+import ./tools { Tool }
 import ./words
-
-// A sluice has no work until both of its squares are picked.
-pub table Tool | title: Str | work: Work? {
-  look         | "Look"     | none
-  channel      | "Channel"  | Work.dig
-  barley       | "Barley"   | Work.sow(:barley)
-  roses        | "Roses"    | Work.sow(:roses)
-  melons       | "Melons"   | Work.sow(:melons)
-  palm         | "Palm"     | Work.plant_palm
-  house        | "House"    | Work.raise_house
-  clear        | "Clear"    | Work.clear
-  sluice       | "Sluice"   | none
-}
-
-pub fn Tool.advice(self) -> Text {
-  if self == :sluice { words.sluice_advice } else { words.advice(@work) }
-}
 
 pub var tool = Tool.barley
 
@@ -46,23 +30,31 @@ pub fn pick_up(next: Tool) {
 
 pub fn drop_pick() { @first_pick = none }
 
+// What using the tool on a square asks for. A sluice's work is done on its first pick.
+pub type Intent = look | pick | drop_pick | build(work: Work, place: Cell)
+
+pub fn intent(cell: Cell) -> Intent {
+  match @tool.purpose {
+    :look => :look
+    :build(work) => :build(work, cell)
+    :set_sluice => match @first_pick {
+      none => :pick
+      some(first) if first == cell => :drop_pick
+      some(first) => :build(:draw_from(cell), first)
+    }
+  }
+}
+
 pub fn use_on(cell: Cell) {
   pointing.at_square(cell)
-  if @tool == :look { return }
-  if day.phase != :dawn { return explain(words.round_has_begun) }
-  (work, place) = work_on(cell) else return pick_first(cell)
-  attempt(:build(work, place))
-}
-
-// The work that using the tool on a cell would ask for, and where it would be done.
-pub fn work_on(cell: Cell) -> (Work, Cell)? {
-  if @first_pick is some(first) and first != cell { return (Work.draw_from(cell), first) }
-  (try @tool.work, cell)
-}
-
-fn pick_first(cell: Cell) {
-  if not game.oasis.layout.has_sluice(cell) { return explain(words.nothing_to_pick) }
-  @first_pick = if @first_pick == cell { none } else { cell }
+  match intent(cell) {
+    :look => {}
+    _ if day.phase != :dawn => explain(words.round_has_begun)
+    :pick if game.oasis.layout.has_sluice(cell) => @first_pick = cell
+    :pick => explain(words.nothing_to_pick)
+    :drop_pick => drop_pick()
+    :build(work, place) => attempt(:build(work, place))
+  }
 }
 
 // Whether a plot has a button under "Water is short", and it's on.

@@ -1,7 +1,8 @@
 // The keyboard's shortcuts.
 import widgets/shortcuts { Command }
 import ./day
-import ./hand { Tool }
+import ./hand
+import ./tools { Tool }
 
 pub type Order = pick_up(Tool) | drop_pick | take_back | open_or_pause | skip
 

@@ -2,13 +2,14 @@
 import json
 import random
 import test_tabs { BrowserTab, css, open_tab, wait }
-import ./hand { Tool }
 import ./helpers { about, open_game, open_on_phone, text, use }
 import ./rules/cell { all_cells }
 import ./rules/plans {
   crowded_oasis, oasis_in_need_of_a_short_cut, oasis_in_need_of_shade, oasis_with_dry_silt, play,
   great_oasis, strained, thirsty_oasis,
 }
+import ./tools { Tool }
+import ./words
 
 with test_tabs
 
@@ -212,7 +213,7 @@ test "a focused button's preview comes back when the mouse leaves the map, but a
   tab.focus("Skip to dawn")
   expect text(tab, "#hint") == "Rock."
   for button in ["Water G7 today", "Skip to dawn"] { tab.focus(button) }
-  expect text(tab, "#hint") == Tool.barley.advice()
+  expect text(tab, "#hint") == words.advice(:barley)
 }
 
 test "in a narrow window the preview is in sight, and doesn't move the buttons" {
@@ -235,7 +236,7 @@ test "a focused button's preview follows the oasis, and ends with the focus" {
   tab.press("z")
   expect text(tab, "#hint").starts_with("Water F8 today. F5 would wait instead.")
   tab.focus("Skip to dawn")
-  expect text(tab, "#hint") == Tool.barley.advice()
+  expect text(tab, "#hint") == words.advice(:barley)
 }
 
 test "a preview names every plot that would lose its turn, and none that waits already" {
@@ -254,19 +255,19 @@ test "a preview ends when its button goes or is turned off" {
   tab.resize(1280, 800)
   tab.focus("Water G7 today")
   for key in ["enter", "z"] { tab.press(key) }
-  expect offered(tab) == "F8 G7" and text(tab, "#hint") == Tool.barley.advice()
+  expect offered(tab) == "F8 G7" and text(tab, "#hint") == words.advice(:barley)
 
   tab.focus("Shares")
   tab.hover("Water G7 today")
   tab.press("right")
-  expect offered(tab) == "" and text(tab, "#hint") == Tool.barley.advice()
+  expect offered(tab) == "" and text(tab, "#hint") == words.advice(:barley)
 
   tab.press("left")
   tab.focus("Water G7 today")
   tab.press("p")
   expect text(tab, "#hint") == "The round has begun. Work starts again at dawn."
   tab.press("s")
-  expect text(tab, "#day") == "Day 2" and text(tab, "#hint") == Tool.barley.advice()
+  expect text(tab, "#day") == "Day 2" and text(tab, "#hint") == words.advice(:barley)
 }
 
 test "another tab sees a press, and one that slept through a change doesn't save over it" {

@@ -3,9 +3,10 @@ import ./rules/cell { Cell }
 import ./rules/forecast { Forecast, Garden }
 import ./rules/layout { Layout, Obstacle, Work, longest_walk, plots_per_family }
 import ./rules/oasis { Oasis, Refusal }
-import ./rules/plot { Plot, deep_shade, shade_per_neighbor, shade_per_palm }
+import ./rules/plot { Crop, Plot, deep_shade, shade_per_neighbor, shade_per_palm }
 import ./rules/round { Turn }
 import ./rules/rota { fill_minutes }
+import ./tools { Tool }
 
 const dawn_hour = 6
 
@@ -22,27 +23,29 @@ pub fn span(minutes: Int) -> Text {
 expect clock(0) == "06:00" and clock(1085) == "00:05" and clock(1440) == "06:00"
 expect span(59) == "59 min" and span(60) == "1 h" and span(125) == "2 h 5 min"
 
-pub fn advice(work: Work?) -> Text {
-  chosen = work else return "Point at anything to see how it's doing."
-  match chosen {
-    :dig => "A channel carries the water one step farther. Each one that's used takes {fill_minutes} minutes of the day to fill."
-    :sow(crop) => {
-      in_shade = if crop.baskets_in_deep_shade > crop.baskets {
-        ", or {crop.baskets_in_deep_shade} in {deep_shade}% shade"
-      } else {
-        ""
-      }
-
-      "{crop.title}: {crop.baskets} baskets a day{in_shade}, for {span(crop.thirst)} of water in full sun. Sow beside a channel."
-    }
-    :plant_palm => "A palm cuts its plot's thirst by {shade_per_palm}%, and a plot has room for two. A plot with palms cuts each neighbor's by {shade_per_neighbor}% too."
-    :raise_house => "A house brings a family, who will tend {plots_per_family} plots within {longest_walk} steps of their door."
+pub fn advice(tool: Tool) -> Text {
+  match tool {
+    :look => "Point at anything to see how it's doing."
+    :channel => "A channel carries the water one step farther. Each one that's used takes {fill_minutes} minutes of the day to fill."
+    :barley => crop_advice(:barley)
+    :roses => crop_advice(:roses)
+    :melons => crop_advice(:melons)
+    :palm => "A palm cuts its plot's thirst by {shade_per_palm}%, and a plot has room for two. A plot with palms cuts each neighbor's by {shade_per_neighbor}% too."
+    :house => "A house brings a family, who will tend {plots_per_family} plots within {longest_walk} steps of their door."
     :clear => "Clear a plot and its palms, a house with no plots, or the end of a channel. Nothing is paid back."
-    :draw_from(_) => sluice_advice
+    :sluice => "A sluice changes where water comes from. Pick a channel or a plot, and then the square beside it that it should draw from."
   }
 }
 
-pub const sluice_advice = "A sluice changes where water comes from. Pick a channel or a plot, and then the square beside it that it should draw from."
+fn crop_advice(crop: Crop) -> Text {
+  in_shade = if crop.baskets_in_deep_shade > crop.baskets {
+    ", or {crop.baskets_in_deep_shade} in {deep_shade}% shade"
+  } else {
+    ""
+  }
+
+  "{crop.title}: {crop.baskets} baskets a day{in_shade}, for {span(crop.thirst)} of water in full sun. Sow beside a channel."
+}
 
 // A whole description would push the end of this out of sight on a phone.
 pub fn second_pick(layout: Layout, first: Cell, choices: [Cell]) -> Text {

@@ -1,9 +1,9 @@
 import widgets/dialog
 import widgets/shortcuts
-import ../hand { Tool }
 import ../keys
 import ../rules/oasis { sluice_price }
 import ../rules/rota { fill_minutes }
+import ../tools { Tool }
 import ../words
 
 pub view Help(on.close) {
@@ -41,12 +41,12 @@ pub view Help(on.close) {
       <h3>"What you can build"</h3>
       <ul>
         for tool in Tool.all {
-          if tool.work is not none { <li>{words.advice(tool.work)}</li> }
+          if tool.purpose is :build(_) { <li>{words.advice(tool)}</li> }
         }
       </ul>
       <h3>"Sluices"</h3>
       <p>
-        "{words.sluice_advice} Each change costs {sluice_price} baskets. To think again, pick the first square once more, or press Escape."
+        "{words.advice(:sluice)} Each change costs {sluice_price} baskets. To think again, pick the first square once more, or press Escape."
       </p>
       <ul>
         <li>

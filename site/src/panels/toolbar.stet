@@ -2,14 +2,15 @@
 import icons { Icon }
 import ../day
 import ../game
-import ../hand { Tool }
+import ../hand
 import ../point { Point }
 import ../pointing
 import ../rules/cell { Cell }
-import ../rules/oasis { sluice_price }
+import ../rules/plot { Crop }
 import ../scene/garden { Rows }
 import ../scene/house { Dwelling }
 import ../scene/palm { Palm, Stance }
+import ../tools { Tool }
 import ../words
 
 pub view Toolbar() {
@@ -18,7 +19,7 @@ pub view Toolbar() {
     some(:button(plot)) => preview_watering(plot)
     none if hand.first_pick is some(first) =>
       words.second_pick(game.oasis.layout, first, hand.choices)
-    none if day.phase == :dawn => hand.tool.advice()
+    none if day.phase == :dawn => words.advice(hand.tool)
     none => words.round_has_begun
   }
 
@@ -47,11 +48,12 @@ pub view Toolbar() {
 fn preview(cell: Cell) -> Text {
   here = words.place(game.oasis.layout, game.forecast, cell)
   if day.phase != :dawn { return here }
-  if hand.first_pick == cell {
-    return words.second_pick(game.oasis.layout, cell, hand.choices)
+  (work, place) = match hand.intent(cell) {
+    :look | :pick => return here
+    :drop_pick => return words.second_pick(game.oasis.layout, cell, hand.choices)
+    :build(work, place) => (work, place)
   }
 
-  (work, place) = hand.work_on(cell) else return here
   next = game.after(:build(work, place)) catch refusal {
     // A sluice's refusal is about the first pick, and not the square that `here` describes.
     if place != cell { return words.refusal(refusal) }
@@ -72,17 +74,13 @@ fn preview_watering(plot: Cell) -> Text {
 }
 
 view ToolButton(tool: Tool) {
-  live price = if tool == :sluice {
-    sluice_price
-  } else {
-    tool.work.map(work => game.oasis.price(work)) else 0
-  }
+  live price = tool.price(game.oasis)
 
   <button
     id="tool-{tool.name}"
     class="plain tool"
     aria-pressed={hand.tool == tool}
-    data-tip={tool.advice()}
+    data-tip={words.advice(tool)}
     data-tip-keys="Key {Int(tool) + 1}"
     on.click={hand.pick_up(tool)}
   >
@@ -97,32 +95,32 @@ view ToolButton(tool: Tool) {
 }
 
 view Picture(tool: Tool) {
-  match tool.work {
-    none if tool == :look => <Icon name={icons.eye}/>
-    some(:clear) => <Icon name={icons.shovel}/>
-    none | some(:draw_from(_)) => <svg
-      viewBox="-40 -34 80 60"
-      aria-hidden="true"
-      stroke-linecap="round"
-    >
+  match tool {
+    :look => <Icon name={icons.eye}/>
+    :channel => <svg viewBox="-40 -30 80 60" aria-hidden="true" stroke-linecap="round">
+      <path d="M-26-15L26 15M0 0L-22 13" stroke="#d9b67e" stroke-width="18"/>
+      <path d="M-26-15L26 15M0 0L-22 13" stroke="#2fb4d2" stroke-width="9"/>
+    </svg>
+    :barley => <CropPicture crop={:barley}/>
+    :roses => <CropPicture crop={:roses}/>
+    :melons => <CropPicture crop={:melons}/>
+    :palm => <svg viewBox="-38 -70 80 72" aria-hidden="true">
+      <Palm stance={Stance { foot: Point(0.0, 0.0), size: 1.0, lean: 0.0 }}/>
+    </svg>
+    :house => <svg viewBox="-40 -58 80 78" aria-hidden="true"><Dwelling family={:essafi}/></svg>
+    :clear => <Icon name={icons.shovel}/>
+    :sluice => <svg viewBox="-40 -34 80 60" aria-hidden="true" stroke-linecap="round">
       <path d="M-26-15L26 15" stroke="#d9b67e" stroke-width="18"/>
       <path d="M-26-15L0 0" stroke="#2fb4d2" stroke-width="9"/>
       <path d="M-13-11L13-26V-4L-13 11Z" fill="#b5552b"/>
       <path d="M-14 12V-17M14-4V-31" stroke="#5c3a1e" stroke-width="4"/>
     </svg>
-    some(:dig) => <svg viewBox="-40 -30 80 60" aria-hidden="true" stroke-linecap="round">
-      <path d="M-26-15L26 15M0 0L-22 13" stroke="#d9b67e" stroke-width="18"/>
-      <path d="M-26-15L26 15M0 0L-22 13" stroke="#2fb4d2" stroke-width="9"/>
-    </svg>
-    some(:sow(crop)) => <svg viewBox="-38 -29 76 56" aria-hidden="true">
-      <path d="M0-22L37 0 0 22-37 0Z" fill="#8a623c"/>
-      <Rows crop={crop}/>
-    </svg>
-    some(:plant_palm) => <svg viewBox="-38 -70 80 72" aria-hidden="true">
-      <Palm stance={Stance { foot: Point(0.0, 0.0), size: 1.0, lean: 0.0 }}/>
-    </svg>
-    some(:raise_house) => <svg viewBox="-40 -58 80 78" aria-hidden="true">
-      <Dwelling family={:essafi}/>
-    </svg>
   }
+}
+
+view CropPicture(crop: Crop) {
+  <svg viewBox="-38 -29 76 56" aria-hidden="true">
+    <path d="M0-22L37 0 0 22-37 0Z" fill="#8a623c"/>
+    <Rows crop={crop}/>
+  </svg>
 }

@@ -4,7 +4,8 @@ import ../gesture
 import ../hand
 import ../pointing
 import ../rules/cell { Cell, all_cells }
-import ../rules/layout { Layout, Work }
+import ../rules/layout { Layout }
+import ../tools { Tool }
 import ../words
 import ./projection { lying_at }
 
@@ -78,7 +79,7 @@ view Cursor(cell: Cell, kind: Literal) {
 
 // Marks the cells that suit the tool in hand.
 pub view Marks() {
-  live suitable = all_cells.filter(cell => is_marked(game.oasis.layout, hand.tool.work, cell))
+  live suitable = all_cells.filter(cell => is_marked(game.oasis.layout, hand.tool, cell))
 
   for cell in @suitable key cell {
     <rect class="mark" transform={lying_at(cell)} x="-44" y="-44" width="88" height="88" rx="10"/>
@@ -86,10 +87,10 @@ pub view Marks() {
 }
 
 // A house suits nearly every cell, and a new crop nearly every plot, so marks wouldn't help there.
-fn is_marked(layout: Layout, work: Work?, cell: Cell) -> Bool {
-  match work {
-    none | some(:raise_house) => false
-    some(:sow(_)) if layout.plot_at(cell) is not none => false
-    some(other) => layout.allows(other, cell)
+fn is_marked(layout: Layout, tool: Tool, cell: Cell) -> Bool {
+  match tool.purpose {
+    :look | :set_sluice | :build(:raise_house) => false
+    :build(:sow(_)) if layout.plot_at(cell) is not none => false
+    :build(work) => layout.allows(work, cell)
   }
 }
