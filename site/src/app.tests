@@ -42,15 +42,6 @@ test "the last plot can't be cleared" {
   expect tab.count(css(".bed")) == 1
 }
 
-test "pointing at a cell says what the work would change" {
-  tab = open_tab("/")
-  use(tab, "channel", "G4")
-  use(tab, "barley", "")
-  tab.hover(css("#cell-G3"))
-  expect text(tab, "#hint")
-    == "Sow barley here, for 10 baskets. Harvest: 15 → 19. Filling: 1 h 30 min → 1 h 45 min. To spare: 18 h 10 min → 16 h 58 min."
-}
-
 test "the palms' crowns fade for work on the ground, and while the water runs" {
   tab = open_tab("/")
   for tool in "look channel barley roses melons palm house clear sluice".words() {

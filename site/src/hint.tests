@@ -1,4 +1,3 @@
-// The line above the tools, which says what's pointed at and what the tool in hand would do there.
 import test_tabs { BrowserTab, css, open_tab }
 import ./helpers { text, use }
 
@@ -32,4 +31,13 @@ test "while the round is paused, the hint offers no work" {
   for button in ["Open the spring", "Pause"] { tab.click(button) }
   expect text(tab, "#doing") == "Filling the dry channel at D3, until 06:15."
   expect hint_at(tab, "barley", "E3") == "Sand."
+}
+
+test "pointing at a cell says what the work would change" {
+  tab = open_tab("/")
+  use(tab, "channel", "G4")
+  use(tab, "barley", "")
+  tab.hover(css("#cell-G3"))
+  expect text(tab, "#hint")
+    == "Sow barley here, for 10 baskets. Harvest: 15 → 19. Filling: 1 h 30 min → 1 h 45 min. To spare: 18 h 10 min → 16 h 58 min."
 }

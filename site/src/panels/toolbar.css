@@ -43,7 +43,6 @@
 .tool[aria-pressed="true"] { border-color: #14708a; background: #e2f3f4; box-shadow: 0 0 0 2px #14708a; }
 
 .picture { display: flex; align-items: center; height: 2.6rem; font-size: 1.4rem; }
-svg { height: 100%; max-width: 100%; }
 
 .price {
   position: absolute;

@@ -1,0 +1,1 @@
+svg { height: 100%; max-width: 100%; }
