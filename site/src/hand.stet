@@ -57,20 +57,8 @@ pub fn use_on(cell: Cell) {
   }
 }
 
-// Whether a plot has a button under "Water is short", and it's on.
-pub fn has_live_button(plot: Cell) -> Bool { day.phase == :dawn and game.oasis.waiting().has(plot) }
-
-// Whether a plot's button is on, but its press would be refused.
-pub fn has_marked_button(plot: Cell) -> Bool {
-  has_live_button(plot) and not game.allows(:water_today(plot))
-}
-
-pub fn water_today(plot: Cell) {
-  if has_live_button(plot) { attempt(:water_today(plot)) }
-}
-
 // A move that's refused keeps a sluice's first pick.
-fn attempt(move: Move) {
+pub fn attempt(move: Move) {
   proved require day.phase == :dawn
 
   game.make(move) catch refusal { return explain(words.refusal(refusal)) }

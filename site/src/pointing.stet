@@ -1,6 +1,6 @@
 // What the player is pointing at, with a pointer or with the focus.
-import ./hand
 import ./rules/cell { Cell }
+import ./water_buttons
 
 // A square is on the map, or has a turn on the board. A button is a dry plot's.
 pub type Target = square(Cell) | button(plot: Cell)
@@ -27,7 +27,7 @@ pub fn leave_button(plot: Cell) { @targets.retain(it => it != :button(plot)) }
 // called when the ledger turns a leaf, and when a button is lost to a change in the game.
 pub fn leave_buttons() { @targets.retain(it => it is not :button(_)) }
 
-fn is_lost(it: Target) -> Bool { it is :button(plot) and not hand.has_live_button(plot) }
+fn is_lost(it: Target) -> Bool { it is :button(plot) and not water_buttons.is_on(plot) }
 
 task forget_lost_button {
   run while @targets.any(it => is_lost(it))

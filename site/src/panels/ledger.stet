@@ -3,11 +3,11 @@ import fields
 import extra/data_table
 import widgets/tabs
 import ../game
-import ../hand
 import ../pointing
 import ../rules/cell { Cell }
 import ../rules/forecast { Share }
 import ../rules/round { Turn }
+import ../water_buttons
 import ../words
 
 table Leaf | title: Str {
@@ -72,13 +72,13 @@ view Shares() {
 view WaterButton(plot: Cell) {
   // A button that's `disabled` can't be focused or pressed, and so couldn't give its reason.
   <button
-    disabled={not hand.has_live_button(plot)}
-    aria-disabled={if hand.has_marked_button(plot) { true } else { none }}
+    disabled={not water_buttons.is_on(plot)}
+    aria-disabled={if water_buttons.is_marked(plot) { true } else { none }}
     on.pointermove={pointing.at_button(plot)}
     on.pointerleave={pointing.leave_button(plot)}
     on.focus={pointing.at_button(plot)}
     on.blur={pointing.leave_button(plot)}
-    on.click={hand.water_today(plot)}
+    on.click={water_buttons.press(plot)}
   >
     {words.water_today(plot)}
   </button>
