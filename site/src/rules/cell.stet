@@ -49,5 +49,21 @@ pub fn Cell.name(self) -> Text {
   "{Char(u8(65 + @column))}{@row + 1}"
 }
 
+// The order in which the player is told of several cells.
+pub fn by_column_and_row(cells: [Cell]) -> List<Cell> {
+  proved require cells.all_distinct(cell => cell)
+  claim is_permutation(result, cells) and is_by_column_and_row(result)
+
+  cells.sorted_by(cell => (cell.column, cell.row))
+}
+
+pub spec fn is_by_column_and_row(cells: [Cell]) -> Bool {
+  every later in 0..cells.size {
+    every earlier in 0..later {
+      (cells[earlier].column, cells[earlier].row) < (cells[later].column, cells[later].row)
+    }
+  }
+}
+
 expect Cell(2, 3).name() == "C4"
 expect Cell(2, 3).is_beside(Cell(2, 4)) and not Cell(2, 3).is_beside(Cell(3, 4))

@@ -1,6 +1,6 @@
 // A whole game, as it stands at dawn.
 import json { Json }
-import ./cell { Cell }
+import ./cell { Cell, by_column_and_row, is_by_column_and_row }
 import ./forecast { Forecast }
 import ./goal { Goal, goals }
 import ./land { Land }
@@ -126,7 +126,7 @@ pub fn Oasis.waiting(self) -> List<Cell> {
   claim every cell: Cell { result.has(cell) == @rota.waiting.any(it => it.plot == cell) }
   claim is_by_column_and_row(result)
 
-  @rota.waiting.map(request => request.plot).sorted_by(cell => (cell.column, cell.row))
+  by_column_and_row(@rota.waiting.map(request => request.plot))
 }
 
 // The plots that are watered in this oasis but wait in the next, by column and then by row.
@@ -139,14 +139,6 @@ pub fn Oasis.losing_turn(self, next: Oasis) -> List<Cell> {
   claim is_by_column_and_row(result)
 
   next.waiting().filter(plot => @rota.served.any(request => request.plot == plot))
-}
-
-spec fn is_by_column_and_row(cells: [Cell]) -> Bool {
-  every later in 0..cells.size {
-    every earlier in 0..later {
-      (cells[earlier].column, cells[earlier].row) < (cells[later].column, cells[later].row)
-    }
-  }
 }
 
 // Fails with a Refusal if the work can't be done.
@@ -229,7 +221,7 @@ fn worse_off(was: Layout, now: Layout) -> List<Cell> {
     .map(plot => plot.cell)
   prove cells.all_distinct(cell => cell)
   prove every plot in now.plots { cells.has(plot.cell) == is_worse_off(plot, was, now) }
-  cells.sorted_by(cell => (cell.column, cell.row))
+  by_column_and_row(cells)
 }
 
 // These are just the plots that lose shade or change their channel, by column and then by row.
@@ -238,9 +230,7 @@ spec fn are_the_worse_off(cells: [Cell], was: Layout, now: Layout) -> Bool {
     and (every cell in cells {
       any plot in now.plots { plot.cell == cell }
     })
-    and every at in 1..cells.size {
-      (cells[at - 1].column, cells[at - 1].row) < (cells[at].column, cells[at].row)
-    }
+    and is_by_column_and_row(cells)
 }
 
 spec fn is_worse_off(plot: Plot, was: Layout, now: Layout) -> Bool {
