@@ -2,8 +2,9 @@
 import ./rules/cell { Cell }
 import ./rules/forecast { Forecast, Garden }
 import ./rules/layout { Layout, Obstacle, Work, longest_walk, plots_per_family }
-import ./rules/oasis { Oasis, Refusal }
+import ./rules/oasis { Oasis }
 import ./rules/plot { Crop, Plot, deep_shade, shade_per_neighbor, shade_per_palm }
+import ./rules/refusals { Refusal }
 import ./rules/round { Turn }
 import ./rules/rota { fill_minutes }
 import ./tools { Tool }

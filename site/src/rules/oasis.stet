@@ -4,9 +4,12 @@ import ./cell { Cell, by_column_and_row, is_by_column_and_row }
 import ./forecast { Forecast }
 import ./goal { Goal, goals }
 import ./land { Land }
-import ./layout { Layout, Obstacle, Work }
+import ./layout { Layout, Work }
 import ./network { Channel }
 import ./plot { Plot }
+import ./refusals {
+  Refusal, are_the_worse_off, changes_channel, is_worse_off, loses_shade, want_of_water, worse_off,
+}
 import ./rota {
   Request, Rota, come_first, fits, is_in_turn, has_cause_to_refuse, day_minutes, minutes_needed,
   less_of_both_costs_less, no_cause_to_refuse, somebody_makes_way, two_days_suffice,
@@ -15,17 +18,6 @@ import ./round { Round }
 import ./saved { Saved, SavedLayout }
 
 part proofs/oasis
-
-// `owed_first` is for a dry plot that yesterday's dry plots leave no room for. The last two are for
-// a clearing that would leave too little water, and list the plots that it costs.
-pub type Refusal =
-  | blocked(Obstacle)
-  | too_poor(price: Int)
-  | last_plot
-  | too_little_water
-  | owed_first(plot: Cell)
-  | takes_shade(plots: List<Cell>)
-  | changes_route(plots: List<Cell>)
 
 // Days and baskets are counted this far, which is more than any game reaches. A save with more is
 // damaged, and the counts stop here so that every game which opens can be saved again.
@@ -202,47 +194,6 @@ pub fn Oasis.after(self, work: Work, cell: Cell) -> Oasis {
 
   rota = arrange(layout, line, @owed()) else fail want_of_water(work, cell, @layout, layout)
   Oasis { ..self, layout, rota, baskets: @baskets - price }
-}
-
-fn want_of_water(work: Work, cell: Cell, was: Layout, now: Layout) -> Refusal {
-  if work != :clear { return :too_little_water }
-  plots = worse_off(was, now)
-  if was.plot_at(cell) is none { :changes_route(plots) } else { :takes_shade(plots) }
-}
-
-fn worse_off(was: Layout, now: Layout) -> List<Cell> {
-  claim are_the_worse_off(result, was, now)
-
-  cells = now.plots
-    .filter(
-      plot => now.shade(plot) < was.shade(plot)
-        or now.gate_of(plot)?.cell != was.gate_of(plot)?.cell
-    )
-    .map(plot => plot.cell)
-  prove cells.all_distinct(cell => cell)
-  prove every plot in now.plots { cells.has(plot.cell) == is_worse_off(plot, was, now) }
-  by_column_and_row(cells)
-}
-
-// These are just the plots that lose shade or change their channel, by column and then by row.
-spec fn are_the_worse_off(cells: [Cell], was: Layout, now: Layout) -> Bool {
-  (every plot in now.plots { cells.has(plot.cell) == is_worse_off(plot, was, now) })
-    and (every cell in cells {
-      any plot in now.plots { plot.cell == cell }
-    })
-    and is_by_column_and_row(cells)
-}
-
-spec fn is_worse_off(plot: Plot, was: Layout, now: Layout) -> Bool {
-  loses_shade(plot, was, now) or changes_channel(plot, was, now)
-}
-
-spec fn loses_shade(plot: Plot, was: Layout, now: Layout) -> Bool {
-  now.shade(plot) < was.shade(plot)
-}
-
-spec fn changes_channel(plot: Plot, was: Layout, now: Layout) -> Bool {
-  now.gate_of(plot)?.cell != was.gate_of(plot)?.cell
 }
 
 // Moves a plot that's waiting to the head of the line. Fails with a Refusal if watering it would

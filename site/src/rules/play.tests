@@ -6,8 +6,9 @@ import ./cell { Cell, all_cells }
 import ./forecast { Garden }
 import ./land { Land }
 import ./layout { Layout, Work }
-import ./oasis { Oasis, Refusal }
+import ./oasis { Oasis }
 import ./plans { great_oasis, strained, thirsty_oasis }
+import ./refusals { Refusal }
 
 // Each move picks one of the cells that suit its work, and a move with no work ends the day.
 type Move = (Work?, u8)

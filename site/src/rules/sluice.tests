@@ -3,8 +3,9 @@ import json
 import ./cell { Cell }
 import ./helpers { at, names }
 import ./layout { Obstacle }
-import ./oasis { Oasis, Refusal }
+import ./oasis { Oasis }
 import ./plans { after_moves, oasis_with_no_time_for_a_detour, play, sprawling_oasis }
+import ./refusals { Refusal }
 
 fn filling(oasis: Oasis) -> Int { oasis.forecast().filling_minutes() }
 

@@ -3,10 +3,11 @@ import json
 import random
 import ./cell { Cell, all_cells }
 import ./layout { Obstacle, Work }
-import ./oasis { Oasis, Refusal }
+import ./oasis { Oasis }
 import ./plans {
   after_moves, days_at_the_brink, great_oasis, oasis_with_no_time_for_a_detour, strained,
 }
+import ./refusals { Refusal }
 
 // `sources` has every channel, and `settings` just the plots that are set.
 type Model { spring: Cell, sources: Map<Cell, Cell>, settings: Map<Cell, Cell> = Map() }
