@@ -1,4 +1,4 @@
-// The lemmas behind the claim that a refused clearing names a plot, and those about a press.
+// The lemmas behind the claims that a refused clearing names a plot, and that a press loses none.
 part of oasis
 
 // If no plot is the worse for a clearing, today's plots still fit in one day and the rest in
@@ -73,12 +73,4 @@ proof fn still_listed(layout: Layout, was: Rota, now: Rota) {
   }
 
   prove every other in was.waiting { now.served.has(other) or now.waiting.has(other) }
-}
-
-proof fn watered_just_if_served(oasis: Oasis, plot: Plot) {
-  require oasis.layout.plots.has(plot)
-  claim has_full_turn(oasis, plot) == oasis.rota.served.any(it => it.plot == plot.cell)
-  claim has_full_turn(oasis, plot) != oasis.rota.waiting.any(it => it.plot == plot.cell)
-
-  served_means_a_full_turn(oasis, plot)
 }
