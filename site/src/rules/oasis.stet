@@ -4,7 +4,7 @@ import ./cell { Cell, by_column_and_row, is_by_column_and_row }
 import ./forecast { Forecast }
 import ./goal { Goal, goals }
 import ./land { Land }
-import ./layout { Layout, Work }
+import ./layout { House, Layout, Work }
 import ./network { Channel }
 import ./plot { Plot }
 import ./refusals {
@@ -15,9 +15,8 @@ import ./rota {
   less_of_both_costs_less, no_cause_to_refuse, somebody_makes_way, two_days_suffice,
 }
 import ./round { Round }
-import ./saved { Saved, SavedLayout }
 
-part lineup, proofs/harms, proofs/oasis
+part lineup, saved, proofs/harms, proofs/oasis
 
 // Days and baskets are counted this far, which is more than any game reaches. A save with more is
 // damaged, and the counts stop here so that every game which opens can be saved again.
@@ -245,29 +244,4 @@ pub fn Oasis.tomorrow(self) -> Oasis {
   }
 
   next
-}
-
-pub Oasis is Json
-
-pub Oasis is StandIn {
-  fn stand_in(self) -> Saved {
-    Saved {
-      layout: SavedLayout(@layout),
-      line: @line(),
-      owed: @owed(),
-      day: @day,
-      baskets: @baskets,
-      goals_met: @goals_met,
-    }
-  }
-
-  fn from_stand_in(take saved: Saved) -> Oasis? {
-    (day, baskets) = (saved.day, saved.baskets)
-    if not (1 <= day <= highest_count and 0 <= baskets <= highest_count) { return none }
-    if saved.goals_met > goals.size { return none }
-    layout = try saved.layout.restore()
-    if not saved.lines_up(layout.plots) { return none }
-    rota = try arrange(layout, saved.line, saved.owed)
-    Oasis { layout, rota, day, baskets, goals_met: saved.goals_met }
-  }
 }

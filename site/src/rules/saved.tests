@@ -1,7 +1,6 @@
 import json
 import ./helpers { at, names }
 import ./layout { Obstacle }
-import ./oasis { Oasis, highest_count }
 import ./plot { Plot }
 
 const save: Text = json.encode(Oasis(:cliff).tomorrow())
