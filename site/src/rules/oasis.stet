@@ -8,7 +8,7 @@ import ./layout { House, Layout, Work }
 import ./network { Channel }
 import ./plot { Plot }
 import ./refusals {
-  Refusal, are_the_worse_off, changes_channel, is_worse_off, loses_shade, want_of_water, worse_off,
+  Refusal, are_the_worse_off, changes_channel, is_worse_off, loses_shade, want_of_water,
 }
 import ./rota {
   Request, Rota, come_first, fits, is_in_turn, has_cause_to_refuse, day_minutes, minutes_needed,
@@ -160,7 +160,8 @@ pub fn Oasis.after(self, work: Work, cell: Cell) -> Oasis {
   if price > @baskets { fail Refusal.too_poor(price) }
   line = @line()
   prove line[..today.size] == today
-  proof if work == :clear and worse_off(@layout, layout).is_empty() {
+  proof if work == :clear
+      and every plot in layout.plots { not is_worse_off(plot, @layout, layout) } {
     harmless_clearing_fits(self, cell, layout)
   }
 

@@ -1,6 +1,7 @@
 import ./goal { Measure }
 import ./helpers { at, names }
 import ./plans { crowded_oasis, great_oasis }
+import ./refusals { worse_off }
 import ./rota { minutes_needed }
 
 fn Oasis.with_each(self, work: Work, cells: Str) -> Oasis {
