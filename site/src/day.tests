@@ -1,7 +1,7 @@
 import test_tabs { BrowserTab, css, open_tab, wait }
 import ./helpers { open_game, text, use }
 import ./rules/oasis { Oasis }
-import ./rules/plans { great_oasis, thirsty_oasis }
+import ./rules/sample_oases { great_oasis, thirsty_oasis }
 
 with test_tabs
 

@@ -1,7 +1,7 @@
 // Seeing the button that has the keyboard's focus. These all need Chromium.
 import test_tabs { BrowserTab, css }
 import ./helpers { is_in_sight, is_inside, open_game, windows }
-import ./rules/plans { oasis_with_dry_silt, thirsty_oasis }
+import ./rules/sample_oases { oasis_with_dry_silt, thirsty_oasis }
 
 with test_tabs
 

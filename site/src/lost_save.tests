@@ -5,7 +5,7 @@ import ./helpers {
   Step, is_in_sight, open_game, open_on_phone, pass_day, take_step, text, use, windows,
 }
 import ./rules/oasis { Oasis }
-import ./rules/plans { thirsty_oasis }
+import ./rules/sample_oases { thirsty_oasis }
 
 with test_tabs
 

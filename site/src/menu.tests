@@ -1,6 +1,6 @@
 import test_tabs { css, open_tab, wait }
 import ./helpers { about, open_game, pass_day, text, use }
-import ./rules/plans { great_oasis }
+import ./rules/sample_oases { great_oasis }
 
 with test_tabs
 

@@ -3,7 +3,8 @@ import json
 import test_tabs { BrowserTab, css, open_tab, role, wait }
 import ./helpers { open_game, open_on_phone, text, use }
 import ./rules/cell { all_cells }
-import ./rules/plans { after_moves, oasis_with_no_time_for_a_detour, play, sprawling_oasis }
+import ./rules/moves { after_moves, play }
+import ./rules/sample_oases { oasis_with_no_time_for_a_detour, sprawling_oasis }
 import ./scene/projection { lying_at }
 
 with test_tabs

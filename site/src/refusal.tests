@@ -5,7 +5,7 @@ import ./rules/cell { Cell, all_cells }
 import ./rules/land { Land }
 import ./rules/layout { Work }
 import ./rules/oasis { Oasis }
-import ./rules/plans {
+import ./rules/sample_oases {
   crowded_oasis, days_at_the_brink, oasis_in_need_of_a_short_cut, oasis_in_need_of_shade,
 }
 import ./words

@@ -2,7 +2,8 @@
 import test_tabs { BrowserTab, css }
 import ./helpers { about, open_game, pass_day, text, use }
 import ./rules/cell { all_cells }
-import ./rules/plans { after_moves, saving_up, oasis_with_no_time_for_a_detour }
+import ./rules/moves { after_moves, saving_up }
+import ./rules/sample_oases { oasis_with_no_time_for_a_detour }
 
 with test_tabs
 

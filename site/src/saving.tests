@@ -2,7 +2,7 @@ import json
 import test_tabs { css, open_tab, wait }
 import ./helpers { Step, about, open_game, pass_day, take_step, text, use }
 import ./rules/oasis { Oasis }
-import ./rules/plans { thirsty_oasis }
+import ./rules/sample_oases { thirsty_oasis }
 
 with test_tabs
 

@@ -1,7 +1,7 @@
 // What the page shows when water is short.
 import test_tabs { css }
 import ./helpers { about, open_game, text, use }
-import ./rules/plans { thirsty_oasis }
+import ./rules/sample_oases { thirsty_oasis }
 
 with test_tabs
 

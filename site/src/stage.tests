@@ -3,7 +3,7 @@ import test_tabs { BoundingBox, css, open_tab }
 import ./helpers { about, is_inside, open_game, use }
 import ./rules/cell { all_cells }
 import ./rules/land { Land }
-import ./rules/plans { great_oasis, thirsty_oasis }
+import ./rules/sample_oases { great_oasis, thirsty_oasis }
 
 with test_tabs
 

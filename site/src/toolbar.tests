@@ -1,7 +1,7 @@
 // The tools' prices, and Undo.
 import test_tabs { BrowserTab, css, open_tab }
 import ./helpers { about, open_game, text, use }
-import ./rules/plans { after_moves }
+import ./rules/moves { after_moves }
 
 with test_tabs
 

@@ -4,7 +4,7 @@ import random
 import ./rules/cell { all_cells }
 import ./rules/land { Land }
 import ./rules/layout { Work }
-import ./rules/plans { after_moves }
+import ./rules/moves { after_moves }
 import ./words
 
 // Every round of a random game, and every refusal. Half of the work is tried on any square at all.

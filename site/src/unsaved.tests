@@ -5,7 +5,7 @@ import test_tabs { BrowserTab, css, open_tab, role, wait }
 import ./helpers { Step, about, is_in_sight, open_game, pass_day, take_step, text, use, windows }
 import ./rules/helpers as rule_helpers { at }
 import ./rules/oasis { Oasis }
-import ./rules/plans { great_oasis, oasis_with_dry_silt }
+import ./rules/sample_oases { great_oasis, oasis_with_dry_silt }
 import ./tools { Tool }
 import ./words
 

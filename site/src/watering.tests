@@ -4,9 +4,10 @@ import random
 import test_tabs { BrowserTab, css, open_tab, wait }
 import ./helpers { about, open_game, open_on_phone, text, use }
 import ./rules/cell { all_cells }
-import ./rules/plans {
-  crowded_oasis, oasis_in_need_of_a_short_cut, oasis_in_need_of_shade, oasis_with_dry_silt, play,
-  great_oasis, strained, thirsty_oasis,
+import ./rules/moves { play }
+import ./rules/sample_oases {
+  crowded_oasis, great_oasis, oasis_in_need_of_a_short_cut, oasis_in_need_of_shade,
+  oasis_with_dry_silt, strained, thirsty_oasis,
 }
 import ./tools { Tool }
 import ./words

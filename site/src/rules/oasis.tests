@@ -1,8 +1,8 @@
 import ./goal { Measure }
 import ./helpers { at, names }
-import ./plans { crowded_oasis, great_oasis }
 import ./refusals { worse_off }
 import ./rota { minutes_needed }
+import ./sample_oases { crowded_oasis, great_oasis }
 
 fn Oasis.with_each(self, work: Work, cells: Str) -> Oasis {
   var next = self

@@ -7,8 +7,8 @@ import ./forecast { Garden }
 import ./land { Land }
 import ./layout { Layout, Work }
 import ./oasis { Oasis }
-import ./plans { great_oasis, strained, thirsty_oasis }
 import ./refusals { Refusal }
+import ./sample_oases { great_oasis, strained, thirsty_oasis }
 
 // Each move picks one of the cells that suit its work, and a move with no work ends the day.
 type Move = (Work?, u8)

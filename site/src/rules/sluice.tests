@@ -3,9 +3,10 @@ import json
 import ./cell { Cell }
 import ./helpers { at, names }
 import ./layout { Obstacle }
+import ./moves { after_moves, play, with_baskets }
 import ./oasis { Oasis }
-import ./plans { after_moves, oasis_with_no_time_for_a_detour, play, sprawling_oasis }
 import ./refusals { Refusal }
+import ./sample_oases { oasis_with_no_time_for_a_detour, sprawling_oasis }
 
 fn filling(oasis: Oasis) -> Int { oasis.forecast().filling_minutes() }
 
@@ -35,8 +36,7 @@ test "a short cut saves filling, and the long way can then be cleared" {
 
 test "a sluice that can't work is refused for the first reason that applies" {
   cut_short = play(sprawling_oasis(), "sE7-D7")
-  penniless = json.encode(cut_short).replace(`"baskets":931`, `"baskets":1`)
-  poor = json.try_decode<Oasis>(penniless) else panic("the save doesn't open")
+  poor = with_baskets(cut_short, 1)
   expect play(poor, "sE7-F7") fails Refusal.too_poor(2)
 
   oasis = each(cut_short, poor)

@@ -3,11 +3,10 @@ import json
 import random
 import ./cell { Cell, all_cells }
 import ./layout { Obstacle, Work }
+import ./moves { after_moves }
 import ./oasis { Oasis }
-import ./plans {
-  after_moves, days_at_the_brink, great_oasis, oasis_with_no_time_for_a_detour, strained,
-}
 import ./refusals { Refusal }
+import ./sample_oases { days_at_the_brink, great_oasis, oasis_with_no_time_for_a_detour, strained }
 
 // `sources` has every channel, and `settings` just the plots that are set.
 type Model { spring: Cell, sources: Map<Cell, Cell>, settings: Map<Cell, Cell> = Map() }

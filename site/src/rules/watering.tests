@@ -6,12 +6,12 @@ import ./cell { Cell, all_cells }
 import ./helpers { at, names }
 import ./land { Land }
 import ./layout { Work }
+import ./moves { after_moves, play }
 import ./oasis { Oasis }
-import ./plans {
-  after_moves, oasis_in_need_of_a_short_cut, oasis_in_need_of_shade, oasis_with_dry_silt, play,
-  thirsty_oasis,
-}
 import ./refusals { Refusal }
+import ./sample_oases {
+  oasis_in_need_of_a_short_cut, oasis_in_need_of_shade, oasis_with_dry_silt, thirsty_oasis,
+}
 
 fn after(moves: Str) -> Oasis { play(oasis_with_dry_silt(), moves) }
 

@@ -1,15 +1,16 @@
-// Finished oases, which tests build by ordinary play. In a plan, + is a channel, H is a house, and
-// b, r and m are plots of barley, roses and melons, each under two palms.
-import json
+// The oases that tests start from, all built by ordinary play: a finished one for each land, some
+// that each show one difficulty, and days from random games.
 import random
 import ./cell { Cell, all_cells }
-import ./helpers { at }
 import ./land { Land }
 import ./layout { Work }
+import ./moves { after_moves, saving_up }
 import ./oasis { Oasis }
 import ./plot { Crop }
 import ./rota { minutes_needed }
 
+// In a plan, + is a channel, H is a house, and b, r and m are plots of barley, roses and melons,
+// each under two palms.
 const cliff_plan = """
   ####........
   ###..H...~~.
@@ -75,13 +76,6 @@ fn marked(plan: [Str], mark: u8) -> List<Cell> {
   all_cells.filter(cell => plan[cell.row][cell.column] == mark)
 }
 
-// Lets days pass until the work can be paid for. Work that the camp came with is skipped.
-pub fn saving_up(take oasis: Oasis, work: Work, cell: Cell) -> Oasis {
-  if not oasis.layout.allows(work, cell) { return oasis }
-  while oasis.baskets < oasis.price(work) { oasis = oasis.tomorrow() }
-  oasis.after(work, cell)
-}
-
 // The great oasis under the cliff, with so many melons that water is short.
 pub fn thirsty_oasis() -> Oasis {
   var oasis = great_oasis(:cliff)
@@ -97,37 +91,6 @@ pub fn strained(take oasis: Oasis) -> Oasis {
   }
 
   oasis.tomorrow()
-}
-
-// A camp with 1,000 baskets, after moves such as "dE3 mF5 n". A crop is sown by its initial, d
-// digs, p plants a palm, h builds a house, x clears, w waters a dry plot today and n passes a day.
-// sE7-D7 makes E7 draw from D7.
-pub fn after_moves(land: Land, moves: Str) -> Oasis {
-  rich = json.encode(Oasis(land)).replace(`"baskets":40`, `"baskets":1000`)
-  play(json.try_decode<Oasis>(rich) else panic("the camp doesn't open"), moves)
-}
-
-pub fn play(take oasis: Oasis, moves: Str) -> Oasis {
-  for move in moves.words() {
-    oasis = match move[0] {
-      'n' => oasis.tomorrow()
-      'd' => oasis.after(:dig, at(move[1..]))
-      'p' => oasis.after(:plant_palm, at(move[1..]))
-      'h' => oasis.after(:raise_house, at(move[1..]))
-      'x' => oasis.after(:clear, at(move[1..]))
-      'w' => oasis.watering_today(at(move[1..]))
-      's' => {
-        (cell, source) = move[1..].cut('-')
-        oasis.after(:draw_from(at(source else panic("a sluice takes two squares"))), at(cell))
-      }
-      else => {
-        crop = Crop.all.first_where(it => it.name[0] == move[0]) else panic("there's no such move")
-        oasis.after(:sow(crop), at(move[1..]))
-      }
-    }
-  }
-
-  oasis
 }
 
 // A branch goes the long way round to E10, and D7 is a short cut that it doesn't use.
