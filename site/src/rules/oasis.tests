@@ -1,22 +1,13 @@
 import ./goal { Measure }
 import ./helpers { at, names }
+import ./moves { after_moves, play }
 import ./refusals { worse_off }
 import ./rota { minutes_needed }
 import ./sample_oases { crowded_oasis, great_oasis }
 
-fn Oasis.with_each(self, work: Work, cells: Str) -> Oasis {
-  var next = self
-  for name in cells.words() { next = next.after(work, at(name)) }
-  next
-}
-
 // Nine plots of melons are more than one day can water.
 fn overgrown() -> Oasis {
-  rich = Oasis { ..Oasis(:cliff), baskets: 10_000 }
-  rich
-    .with_each(:dig, "D7 G4")
-    .with_each(:raise_house, "F6 E8")
-    .with_each(:sow(:melons), "E3 G3 E5 F5 E6 C7 E7 D8")
+  after_moves(:cliff, "dD7 dG4 hF6 hE8 mE3 mG3 mE5 mF5 mE6 mC7 mE7 mD8")
 }
 
 fn dry(oasis: Oasis) -> Text { names(oasis.rota.waiting.map(request => request.plot)) }
@@ -30,8 +21,8 @@ test "every land starts with three lush plots" {
 }
 
 test "a longer branch takes time from every family" {
-  near = Oasis(:cliff).with_each(:sow(:barley), "G4").forecast()
-  far = Oasis(:cliff).with_each(:dig, "G4 H4 H3 I3").with_each(:sow(:barley), "I2").forecast()
+  near = play(Oasis(:cliff), "bG4").forecast()
+  far = play(Oasis(:cliff), "dG4 dH4 dH3 dI3 bI2").forecast()
   expect far.filling_minutes() == near.filling_minutes() + 60
   expect far.shares[0].minutes < near.shares[0].minutes
   expect far.shares[1].minutes < near.shares[1].minutes
@@ -39,34 +30,33 @@ test "a longer branch takes time from every family" {
 
 test "a plot draws by the shortest route, even when a longer one has to fill anyway" {
   // The roses at C5 leave D5, which the melons still need, for the new channel beside the spring.
-  today = Oasis(:cliff).with_each(:dig, "C4").forecast()
+  today = play(Oasis(:cliff), "dC4").forecast()
   expect today.garden_at(at("C5"))?.turn?.job.channel.cell == at("C4")
   expect today.filling_minutes() == 7 * 15
 }
 
 test "work has to be paid for, down to the last basket" {
-  spent = Oasis(:cliff).with_each(:sow(:melons), "E3").with_each(:sow(:roses), "G4")
+  spent = play(Oasis(:cliff), "mE3 rG4")
   expect spent.baskets == 0
   expect spent.after(:dig, at("D7")) fails Refusal.too_poor(3)
 }
 
 test "the last plot stays, so that the water has somewhere to go" {
-  expect Oasis(:cliff).with_each(:clear, "F3 C5 C6") fails Refusal.last_plot
+  expect play(Oasis(:cliff), "xF3 xC5 xC6") fails Refusal.last_plot
 }
 
 test "the newest plots wait first, and building doesn't cost them tomorrow's turn" {
   expect dry(overgrown()) == "E7 D8"
-  next = overgrown().tomorrow().with_each(:sow(:melons), "G5")
+  next = play(overgrown().tomorrow(), "mG5")
   expect names(next.owed()) == "E7 D8" and dry(next) == "E6 C7 G5"
 }
 
 // Fourteen plots of melons, of which only C5 has palms.
 fn melon_field() -> Oasis {
-  Oasis { ..Oasis(:cliff), baskets: 10_000 }
-    .with_each(:clear, "F3")
-    .with_each(:dig, "D7 C7 B7 B8 A7 E7 F7 G7 H7 E5 E3")
-    .with_each(:raise_house, "A11 B4 G10 J8 H4")
-    .with_each(:sow(:melons), "C5 F3 C4 G4 F5 D2 E6 A8 B9 A6 G6 I7 G8")
+  after_moves(
+    :cliff,
+    "xF3 dD7 dC7 dB7 dB8 dA7 dE7 dF7 dG7 dH7 dE5 dE3 hA11 hB4 hG10 hJ8 hH4 mC5 mF3 mC4 mG4 mF5 mD2 mE6 mA8 mB9 mA6 mG6 mI7 mG8",
+  )
 }
 
 test "a plot that's never dry lives on time that no other plot could use" {
@@ -85,14 +75,13 @@ test "a plot that's never dry lives on time that no other plot could use" {
 }
 
 test "palms can end a shortage" {
-  expect dry(overgrown().with_each(:plant_palm, "E5 E5 E6 E6 E7 E7 F5")) == ""
+  expect dry(play(overgrown(), "pE5 pE5 pE6 pE6 pE7 pE7 pF5")) == ""
 }
 
 test "a plot is refused if it would leave another dry for two days" {
-  sprawl =
-    overgrown().with_each(:dig, "H4 H5 H6 H7 H8 H9 H10 H11").with_each(:raise_house, "J7 J10 F10")
-  full = sprawl.with_each(:sow(:melons), "I7 I8 I9 I10 I11")
-  expect full.with_each(:sow(:melons), "G11") fails Refusal.too_little_water
+  sprawl = play(overgrown(), "dH4 dH5 dH6 dH7 dH8 dH9 dH10 dH11 hJ7 hJ10 hF10")
+  full = play(sprawl, "mI7 mI8 mI9 mI10 mI11")
+  expect play(full, "mG11") fails Refusal.too_little_water
 }
 
 test "the keeper tries one order, and may refuse work that another would allow" {
@@ -105,16 +94,16 @@ test "the keeper tries one order, and may refuse work that another would allow" 
 }
 
 test "a plot that's set elsewhere is none the worse when its shortest route is cleared" {
-  free = Oasis(:cliff).with_each(:dig, "C4").layout
+  free = play(Oasis(:cliff), "dC4").layout
   expect names(worse_off(free, free.after(:clear, at("C4")))) == "C5"
   set = free.after(:draw_from(at("D5")), at("C5"))
   expect worse_off(set, set.after(:clear, at("C4"))).is_empty()
 }
 
 test "a goal is rewarded at the next dawn, and just once" {
-  five_plots = Oasis(:cliff).with_each(:sow(:barley), "E3 G4")
+  five_plots = play(Oasis(:cliff), "bE3 bG4")
   expect five_plots.tomorrow().goals_met == 0
-  next = five_plots.with_each(:sow(:barley), "D7").tomorrow()
+  next = play(five_plots, "bD7").tomorrow()
   expect next.goals_met == 1 and next.baskets == 10 + 27 + 20
   expect next.tomorrow().goals_met == 1 and next.tomorrow().baskets == 57 + 27
 }
@@ -126,7 +115,7 @@ test "every goal can be met on every land" {
 
 test "a dry plot counts against its family, and toward no goal" {
   // G7 is silt, and has to wait along with both of the fourth family's plots.
-  today = overgrown().with_each(:dig, "G5 G6").with_each(:sow(:melons), "G7").forecast()
+  today = play(overgrown(), "dG5 dG6 mG7").forecast()
   expect today.shares.map(share => share.dry_plots) == [0, 0, 1, 2]
   expect [Measure.plots, :families, :silt].map(measure => measure.of(today)) == [9, 3, 0]
   expect Measure.harvest.of(today) == 3 + 2 + 7 * 7
@@ -140,6 +129,6 @@ test "a goal with two targets needs both" {
 }
 
 test "a palm counts toward the grove even on a day when its plot is dry" {
-  oasis = overgrown().with_each(:plant_palm, "D8")
+  oasis = play(overgrown(), "pD8")
   expect dry(oasis) == "E7 D8" and Measure.palms.of(oasis.forecast()) == 4
 }
