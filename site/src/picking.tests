@@ -11,18 +11,18 @@ with test_tabs
 
 // The squares that something is drawn on.
 fn squares(tab: BrowserTab, selector: Str) -> Text {
-  if tab.count(css(selector)) == 0 { return "" }
-  all_cells
-    .filter(cell => tab.count(css("{selector}[transform='{lying_at(cell)}']")) > 0)
-    .map(cell => cell.name())
-    .join(" ")
+  drawn = tab.count(css(selector))
+  var found = List<Text>()
+  for cell in all_cells {
+    if found.size == drawn { break }
+    if tab.count(css("{selector}[transform='{lying_at(cell)}']")) > 0 { found.push(cell.name()) }
+  }
+
+  expect found.size == drawn
+  found.join(" ")
 }
 
-fn picked(tab: BrowserTab) -> Text {
-  if tab.count(css(".cursor-picked")) == 0 { return "" }
-  place = tab.attribute(css(".cursor-picked"), "transform")
-  all_cells.first_where(cell => place == lying_at(cell))?.name() else panic("it's off the map")
-}
+fn picked(tab: BrowserTab) -> Text { squares(tab, ".cursor-picked") }
 
 fn totals(tab: BrowserTab) -> Text { text(tab, "#baskets, #filling b") }
 

@@ -1,10 +1,9 @@
 // Games in which Sluice is never used, and no dry plot's button is pressed. Their checksums were
 // taken before there was either.
 import random
-import ./rules/cell { all_cells }
 import ./rules/land { Land }
 import ./rules/layout { Work }
-import ./rules/moves { after_moves }
+import ./rules/moves { after_moves, try_at_random }
 import ./words
 
 // Every round of a random game, and every refusal. Half of the work is tried on any square at all.
@@ -14,12 +13,8 @@ fn chronicle(land: Land) -> Text {
   for _ in 0..150 {
     for work in works {
       anywhere = rng.below(2) == 0
-      cells = all_cells.filter(cell => anywhere or oasis.layout.allows(work, cell))
-      if cells.is_empty() { continue }
-      oasis = oasis.after(work, cells[rng.below(cells.size)]) catch refusal {
-        told.add(words.refusal(refusal))
-        continue
-      }
+      attempt = try_at_random(edit oasis, work, edit rng, anywhere: anywhere)
+      if attempt is :refused(reason) { told.add(words.refusal(reason)) }
     }
 
     for turn in oasis.forecast().round.turns {

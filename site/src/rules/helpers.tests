@@ -1,5 +1,6 @@
 import ./cell { Cell, all_cells }
 import ./network { Network }
+import ./oasis { Oasis }
 import ./rota { Request, Thirst }
 
 pub fn at(name: Str) -> Cell {
@@ -7,6 +8,9 @@ pub fn at(name: Str) -> Cell {
 }
 
 pub fn names(cells: [Cell]) -> Text { cells.map(cell => cell.name()).join(" ") }
+
+// The length of a plot's turn today.
+pub fn minutes(oasis: Oasis, plot: Str) -> Int? { oasis.forecast().garden_at(at(plot))?.minutes() }
 
 // A network with its spring at A1, and the named channels dug in that order.
 pub fn dug(channels: Str) -> Network {

@@ -1,11 +1,13 @@
 // Ways for tests to play a game, without the page.
 import json
-import ./cell { Cell }
+import random { Rng }
+import ./cell { Cell, all_cells }
 import ./helpers { at }
 import ./land { Land }
 import ./layout { Work }
 import ./oasis { Oasis }
 import ./plot { Crop }
+import ./refusals { Refusal }
 
 // Plays moves such as "dE3 mF5 n". A crop is sown by its initial, d digs, p plants a palm, h builds
 // a house, x clears, w waters a dry plot today and n passes a day. sE7-D7 makes E7 draw from D7.
@@ -46,4 +48,14 @@ pub fn saving_up(take oasis: Oasis, work: Work, cell: Cell) -> Oasis {
   if not oasis.layout.allows(work, cell) { return oasis }
   while oasis.baskets < oasis.price(work) { oasis = oasis.tomorrow() }
   oasis.after(work, cell)
+}
+
+pub type Attempt = done | no_square | refused(Refusal)
+
+// Tries some work on a random square, which is one that suits it unless `anywhere` is true.
+pub fn try_at_random(edit oasis: Oasis, work: Work, edit rng: Rng, anywhere: Bool = false) -> Attempt {
+  cells = all_cells.filter(cell => anywhere or oasis.layout.allows(work, cell))
+  if cells.is_empty() { return :no_square }
+  oasis = oasis.after(work, cells[rng.below(cells.size)]) catch refusal { return :refused(refusal) }
+  :done
 }

@@ -4,7 +4,7 @@ import random
 import ./cell { Cell, all_cells }
 import ./land { Land }
 import ./layout { Work }
-import ./moves { after_moves, saving_up }
+import ./moves { after_moves, saving_up, try_at_random }
 import ./oasis { Oasis }
 import ./plot { Crop }
 import ./rota { minutes_needed }
@@ -141,12 +141,7 @@ pub fn days_at_the_brink(land: Land, seed: u64) -> List<Oasis> {
   works: List<Work> = [:dig, :dig, :sow(:melons), :sow(:melons), :plant_palm, :raise_house, :clear]
   var rng = random.new(seed), oasis = after_moves(land, ""), days = List<Oasis>()
   for _ in 0..80 {
-    for work in works {
-      cells = all_cells.filter(cell => oasis.layout.allows(work, cell))
-      if cells.is_empty() { continue }
-      oasis = oasis.after(work, cells[rng.below(cells.size)]) catch _ { continue }
-    }
-
+    for work in works { _ = try_at_random(edit oasis, work, edit rng) }
     if minutes_needed(oasis.rota.network, oasis.rota.waiting) > 1350 { days.push(oasis) }
     oasis = oasis.tomorrow()
   }

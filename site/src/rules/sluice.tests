@@ -1,7 +1,7 @@
 // What a sluice does to the round, and when it's refused.
 import json
 import ./cell { Cell }
-import ./helpers { at, names }
+import ./helpers { at, minutes, names }
 import ./layout { Obstacle }
 import ./moves { after_moves, play, with_baskets }
 import ./oasis { Oasis }
@@ -13,8 +13,6 @@ fn filling(oasis: Oasis) -> Int { oasis.forecast().filling_minutes() }
 fn order(oasis: Oasis) -> Text {
   names(oasis.forecast().fillings().map(turn => turn.job.cell()))
 }
-
-fn minutes(oasis: Oasis, plot: Str) -> Int? { oasis.forecast().garden_at(at(plot))?.minutes() }
 
 fn gate(oasis: Oasis, plot: Str) -> Text? {
   oasis.forecast().garden_at(at(plot))?.turn?.job.channel.cell.name()

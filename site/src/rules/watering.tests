@@ -2,11 +2,11 @@
 // written from its words.
 import json
 import random
-import ./cell { Cell, all_cells }
-import ./helpers { at, names }
+import ./cell { Cell }
+import ./helpers { at, minutes, names }
 import ./land { Land }
 import ./layout { Work }
-import ./moves { after_moves, play }
+import ./moves { after_moves, play, try_at_random }
 import ./oasis { Oasis }
 import ./refusals { Refusal }
 import ./sample_oases {
@@ -14,8 +14,6 @@ import ./sample_oases {
 }
 
 fn after(moves: Str) -> Oasis { play(oasis_with_dry_silt(), moves) }
-
-fn minutes(oasis: Oasis, plot: Str) -> Int? { oasis.forecast().garden_at(at(plot))?.minutes() }
 
 test "a dry plot gets a full turn for nothing, and whoever no longer fits waits instead" {
   (before, now) = (after(""), after("wG7"))
@@ -119,9 +117,7 @@ test "through long games, each press does what the model does, and no plot is dr
       }
 
       for work in works {
-        cells = all_cells.filter(cell => oasis.layout.allows(work, cell))
-        if cells.is_empty() { continue }
-        oasis = oasis.after(work, cells[rng.below(cells.size)]) catch _ { continue }
+        if try_at_random(edit oasis, work, edit rng) is not :done { continue }
         dry = oasis.waiting()
         if dry.size > 0 { outcomes.push(press(edit oasis, dry[rng.below(dry.size)])) }
       }
