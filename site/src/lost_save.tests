@@ -1,4 +1,4 @@
-// What the player is told of a save that can't be read.
+// What becomes of a save that can't be read, and what the player is told.
 import json
 import test_tabs { BrowserTab, css, open_blank_tab, open_tab, wait }
 import ./helpers {
@@ -33,6 +33,27 @@ test "a first visit and a sound save show no notice" {
     },
   )
   expect text(tab, "#day, #baskets") == "Day 2 | 55 baskets" and not tab.is_visible(notice)
+}
+
+test "a damaged save gives a new game" {
+  tab = open_tab("/")
+  (good, bad) = each(
+    (`"column":5`, `"column":50`),
+    (`"baskets":55`, `"baskets":-1`),
+    (`"baskets":55`, `"baskets":9223372036854775807`),
+    (`"day":2`, `"day":-7`),
+    (`"source":{"column":2`, `"source":{"column":-9223372036854775807`),
+    (`"source":{"column":2,"row":2}`, `"source":{"column":3,"row":3}`),
+    (`"crop":"roses"`, `"crop":"roses","set_to":{"column":3,"row":3}`),
+    ("bakkar", "amrani"),
+    ("cliff", "crossing"),
+  )
+  tab.store(:local, "oasis", json.encode(Oasis(:cliff).tomorrow()).replace(good, bad))
+  tab.reload()
+  expect text(tab, "#day, #baskets") == "Day 1 | 40 baskets"
+  pass_day(tab)
+  tab.reload()
+  expect text(tab, "#day, #baskets") == "Day 2 | 55 baskets"
 }
 
 test "a damaged save is offered until the notice is closed, through building and days" {

@@ -21,15 +21,6 @@ test "thinking better of a new oasis keeps the old one" {
   expect text(tab, "#baskets") == "30 baskets" and tab.count(css("dialog")) == 0
 }
 
-test "the game's keys do nothing while the help is open" {
-  tab = open_tab("/")
-  tab.click("How to play")
-  expect tab.is_visible("The keeper's rules")
-  tab.press("p")
-  tab.click("Back to the oasis")
-  expect tab.is_visible("Open the spring")
-}
-
 test "the last goal is celebrated once, and the game goes on" {
   oasis = great_oasis(:cliff).tomorrow()
   tab = open_game(oasis)

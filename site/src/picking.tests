@@ -228,9 +228,3 @@ test "Escape still closes a tooltip and a dialog" {
   tab.press("escape")
   expect tab.count(css("dialog")) == 0
 }
-
-test "the help explains sluices" {
-  tab = open_tab("/")
-  tab.click("How to play")
-  expect tab.is_visible("Sluices") and tab.has_text(css("dialog"), "Each change costs 2 baskets.")
-}

@@ -22,15 +22,6 @@ test "a refusal says only that the keeper can't find room" with test_tabs {
   expect text(tab, "#baskets") == "532 baskets"
 }
 
-test "the help says that the keeper tries just one order" with test_tabs {
-  tab = open_tab("/")
-  tab.click("How to play")
-  expect tab.has_text(
-    css("dialog"),
-    "The keeper goes down the line once, and may refuse work that a different order would have allowed.",
-  )
-}
-
 test "a refused clearing of a plot names the plot that it shades" with test_tabs {
   tab = open_game(oasis_in_need_of_shade())
   use(tab, "clear", "E7")

@@ -1,3 +1,4 @@
+// What a reload brings back, and how two tabs share one game.
 import json
 import test_tabs { css, open_tab, wait }
 import ./helpers { Step, about, open_game, pass_day, take_step, text, use }
@@ -112,33 +113,4 @@ test "a day that's cut short by a reload starts again at dawn" {
   tab.reload()
   wait(20s)
   expect text(tab, "#day, #baskets, #clock") == "Day 2 | 55 baskets | 06:00"
-}
-
-test "a damaged save gives a new game" {
-  tab = open_tab("/")
-  (good, bad) = each(
-    (`"column":5`, `"column":50`),
-    (`"baskets":55`, `"baskets":-1`),
-    (`"baskets":55`, `"baskets":9223372036854775807`),
-    (`"day":2`, `"day":-7`),
-    (`"source":{"column":2`, `"source":{"column":-9223372036854775807`),
-    (`"source":{"column":2,"row":2}`, `"source":{"column":3,"row":3}`),
-    (`"crop":"roses"`, `"crop":"roses","set_to":{"column":3,"row":3}`),
-    ("bakkar", "amrani"),
-    ("cliff", "crossing"),
-  )
-  tab.store(:local, "oasis", json.encode(Oasis(:cliff).tomorrow()).replace(good, bad))
-  tab.reload()
-  expect text(tab, "#day, #baskets") == "Day 1 | 40 baskets"
-  pass_day(tab)
-  tab.reload()
-  expect text(tab, "#day, #baskets") == "Day 2 | 55 baskets"
-}
-
-test "the game goes on when the browser can't save it" {
-  tab = open_tab("/")
-  tab.set_storage_full(true)
-  use(tab, "barley", "E3 G4")
-  pass_day(tab)
-  expect text(tab, "#day, #baskets") == "Day 2 | 43 baskets"
 }

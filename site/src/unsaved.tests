@@ -1,4 +1,4 @@
-// What the player is told while the game can't be saved.
+// Playing on while the game can't be saved, and what the player is told.
 import json
 import random
 import test_tabs { BrowserTab, css, open_tab, role, wait }
@@ -12,6 +12,14 @@ import ./words
 with test_tabs
 
 const sign = "This game isn't being saved."
+
+test "the game goes on when the browser can't save it" {
+  tab = open_tab("/")
+  tab.set_storage_full(true)
+  use(tab, "barley", "E3 G4")
+  pass_day(tab)
+  expect text(tab, "#day, #baskets") == "Day 2 | 43 baskets"
+}
 
 test "the sign stays through twenty days that aren't saved, and goes with the first that is" {
   set_time_limit(120s)

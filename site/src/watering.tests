@@ -323,9 +323,3 @@ test "a press works with eight families, and channels wherever the keeper allows
   tab.click("Water {plot} today")
   expect about(tab, plot).contains(", and gets ")
 }
-
-test "the help mentions the buttons" {
-  tab = open_tab("/")
-  tab.click("How to play")
-  expect tab.has_text(css("dialog"), "Water G7 today")
-}

@@ -1,4 +1,4 @@
-// Random games with many sluices, beside a plain model that's written from the ticket's words.
+// Random games with many sluices, beside a plain model that's written from README.md's rules.
 import json
 import random
 import ./cell { Cell, all_cells }

@@ -1,5 +1,5 @@
-// Giving a dry plot today's water: the ticket's cases, and random games beside a plain model that's
-// written from its words.
+// Giving a dry plot today's water: some worked examples, and random games beside a plain model
+// that's written from README.md's rules.
 import json
 import random
 import ./cell { Cell }

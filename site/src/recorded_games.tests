@@ -1,5 +1,5 @@
-// Games in which Sluice is never used, and no dry plot's button is pressed. Their checksums were
-// taken before there was either.
+// Guards the rounds and the refusals of three long games against any change, by their checksums.
+// The games set no sluice, and press no dry plot's button.
 import random
 import ./rules/land { Land }
 import ./rules/layout { Work }
