@@ -53,7 +53,12 @@ pub fn saving_up(take oasis: Oasis, work: Work, cell: Cell) -> Oasis {
 pub type Attempt = done | no_square | refused(Refusal)
 
 // Tries some work on a random square, which is one that suits it unless `anywhere` is true.
-pub fn try_at_random(edit oasis: Oasis, work: Work, edit rng: Rng, anywhere: Bool = false) -> Attempt {
+pub fn try_at_random(
+  edit oasis: Oasis,
+  work: Work,
+  edit rng: Rng,
+  anywhere: Bool = false,
+) -> Attempt {
   cells = all_cells.filter(cell => anywhere or oasis.layout.allows(work, cell))
   if cells.is_empty() { return :no_square }
   oasis = oasis.after(work, cells[rng.below(cells.size)]) catch refusal { return :refused(refusal) }
