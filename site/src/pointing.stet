@@ -12,12 +12,16 @@ var targets: List<Target> = []
 pub live target: Target? = @targets.last_where(it => not is_lost(it))
 pub live square: Cell? = if @target is some(:square(cell)) { cell } else { none }
 
+// These two hear every move of the pointer, and most of those stay on one target.
 pub fn at_square(cell: Cell) {
+  if @target == :square(cell) { return }
   leave_squares()
   @targets.push(:square(cell))
 }
 
-pub fn at_button(plot: Cell) { @targets = [:button(plot)] }
+pub fn at_button(plot: Cell) {
+  if @target != :button(plot) { @targets = [:button(plot)] }
+}
 
 pub fn leave_squares() { @targets.retain(it => it is not :square(_)) }
 

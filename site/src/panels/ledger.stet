@@ -64,7 +64,7 @@ view Shares() {
     </p>
     // A button goes when it's pressed, and its tabindex lets the group keep the focus.
     <div id="dry-plots" role="group" aria-labelledby="shortage" tabindex="-1">
-      for plot in game.oasis.waiting() key plot { <WaterButton plot={plot}/> }
+      for plot in water_buttons.plots key plot { <WaterButton plot={plot}/> }
     </div>
   }
 }
