@@ -1,4 +1,4 @@
-import test_tabs { css, open_tab }
+import test_tabs { css, open_tab, wait }
 import ./helpers { about, open_on_phone, text, use }
 
 with test_tabs
@@ -10,6 +10,22 @@ test "the first screen shows the camp, and where barley could go" {
 
   // These are D2, E3, G4, F5, C4, E6 and D7.
   expect tab.count(css(".mark")) == 7
+}
+
+test "the first day goes as README.md says" {
+  set_time_limit(120s)
+  tab = open_tab("/")
+  tab.set_frame_rate(4)
+  tab.hover(css("#cell-E3"))
+  expect text(tab, "#hint").starts_with("Sow barley here, for 10 baskets. Harvest: 15 → 19.")
+  for name in ["E3", "G4", "D7"] { tab.click(css("#cell-{name}")) }
+  expect text(tab, "#baskets, #doing")
+    == "10 baskets | Today's round will water 6 plots and bring in 27 baskets."
+  tab.click("Open the spring")
+  wait(11s)
+  expect text(tab, "#day") == "Day 1"
+  wait(2s)
+  expect text(tab, "#day, #baskets") == "Day 2 | 57 baskets"
 }
 
 test "work is paid for and drawn, and Undo takes it back" {
